@@ -1,0 +1,49 @@
+// These tests run the real main on a simulated machine.
+import server/scenarios { CommandResult, becomes_true, run_command, start_command }
+
+fn with_tool(scene: fn()) {
+  scenarios.run(main, autostart: false, files: [("in", "0 1 2\r\n1 3 -")], scene)
+}
+
+test "reads a file or standard input" with scenarios {
+  with_tool(() => {
+    expected = CommandResult { stdout: "0 1 2\n1 3 -\n" }
+    expect run_command("--sensors 2 in") == expected
+    expect run_command("--sensors 2", input: "# post 4\n0 1 2\n\n1 3 -\n") == expected
+    expect run_command("--sensors 2 -", input: "") == CommandResult {}
+  })
+}
+
+test "a damaged line is reported, and the rest goes on" with scenarios {
+  with_tool(() => {
+    expect run_command("--sensors 2", input: "0 1 2\n1 3\n2 5 6\n") == CommandResult {
+      exit_code: 1,
+      stdout: "0 1 2\n2 5 6\n",
+      stderr: "keep-the-shaking: skipped line 2: there are fewer samples than sensors\n",
+    }
+  })
+}
+
+test "a missing file is reported" with scenarios {
+  with_tool(() => {
+    expect run_command("--sensors 2 x")
+      == CommandResult { exit_code: 2, stderr: "keep-the-shaking: \"x\": no such file or folder\n" }
+  })
+}
+
+test "output doesn't wait for more input" with scenarios {
+  with_tool(() => {
+    process = start_command("--sensors 2")
+    process.type_text("0 1 2\n1 3")
+    expect becomes_true(1s, () => process.stdout() == "0 1 2\n")
+  })
+}
+
+test "a link that goes away is reported" with scenarios {
+  with_tool(() => {
+    process = start_command("--sensors 2 in")
+    process.close_output()
+    expect process.wait_for_exit(1m) == 3
+    expect process.stderr().starts_with("keep-the-shaking: output was lost: ")
+  })
+}

@@ -1,0 +1,22 @@
+expect parse("7 15 -3 -", 3) == Row { time: 7, samples: [15, -3, none] }
+expect parse(" 7\t+15   007 ", 2) == Row { time: 7, samples: [15, 7] }
+expect parse("", 2) is none
+expect parse("  # station 4", 2) is none
+
+expect parse("-1 0", 1) fails :bad_time
+expect parse("1.5 0", 1) fails :bad_time
+expect parse("9223372036854775808 0", 1) fails :bad_time
+expect parse("1 1.5", 1) fails :bad_sample
+expect parse("1 9223372036854775808", 1) fails :bad_sample
+expect parse(['1', ' ', 0xff], 1) fails :bad_sample
+expect parse("1 5", 2) fails :too_few
+expect parse("1 5 6 7", 2) fails :too_many
+
+test "a row's line reads back as the same row" (row: Row) {
+  expect parse(row.line(), row.samples.size) == row
+}
+
+test "the widest numbers are copied exactly" {
+  line = "9223372036854775807 -9223372036854775808 9223372036854775807"
+  expect parse(line, 2)?.line() == line
+}
