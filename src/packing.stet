@@ -1,0 +1,59 @@
+// Turns rows whose fate has been decided into records, keeping them in order.
+import ./records { Break, Fact, Record, facts, row_facts }
+import ./rows { Row }
+import ./summaries { Summary }
+
+pub type Length = Int where it >= 1
+
+// A row, and the break that came just before it.
+pub data Entry { after: Break?, row: Row }
+
+pub spec fn entry_facts(entry: Entry) -> [Fact] {
+  if entry.after is some(place) {
+    [Fact.broken(place), Fact.row(entry.row)]
+  } else {
+    [Fact.row(entry.row)]
+  }
+}
+
+pub type Packer {
+  rows_per_summary: Length,
+  open: Summary?,  // the summary that's still taking rows
+}
+
+pub fn Packer.new(rows_per_summary: Length) -> Packer {
+  claim result.held() == []
+
+  Packer { rows_per_summary, open: none }
+}
+
+// What has been taken in, and isn't in any record yet.
+pub spec fn Packer.held(self) -> [Fact] {
+  if @open is some(summary) { row_facts(summary.rows) } else { [] }
+}
+
+// Ends the open summary, if there is one.
+pub fn Packer.close(edit self) -> List<Record> {
+  claim facts(result) == (old self).held() and @held() == []
+
+  if @open.take() is some(summary) { [:quiet(summary)] } else { [] }
+}
+
+pub fn Packer.summarize(edit self, entry: Entry) -> List<Record> {
+  claim facts(result) + @held() == (old self).held() + entry_facts(entry)
+
+  var ready = List<Record>()
+  if entry.after is none and edit @open is some(summary) and summary.is_followed_by(entry.row) {
+    summary.add(entry.row)
+  } else {
+    ready = @close()
+    if entry.after is some(place) { ready.push(:broken(place)) }
+    @open = Summary(entry.row)
+  }
+
+  if @open is some(latest) and latest.last - latest.first >= @rows_per_summary - 1 {
+    ready.append(@close())
+  }
+
+  ready
+}

@@ -1,0 +1,50 @@
+// What goes over the link.
+import ./rows { Row, Time }
+import ./summaries { Summary }
+
+// A place where the recording's time doesn't go up by one.
+pub type Break =
+  | gap(first: Time, last: Time)  // Nothing was recorded at these times.
+  | rewind(from: Time, to: Time)  // The clock stood still or went back.
+
+pub type Record = row(Row) | quiet(Summary) | broken(Break)
+
+pub fn break_between(previous: Time?, time: Time) -> Break? {
+  claim (result is none) == (previous is none or previous is some(last) and time == last + 1)
+
+  // A gap is exactly the times that were skipped.
+  claim if result is some(:gap(first, last)) {
+    first <= last and previous is some(before) and first == before + 1 and time == last + 1
+  }
+
+  claim if result is some(:rewind(from, to)) { previous == from and time == to and to <= from }
+
+  before = try previous
+  if time <= before { return :rewind(before, time) }
+  if time - 1 == before { none } else { :gap(before + 1, time - 1) }
+}
+
+// The recording, as the claims see it, is a list of these.
+pub spec type Fact = row(Row) | broken(Break)
+
+pub spec fn row_facts(rows: [Row]) -> [Fact] { rows.map(row => Fact.row(row)) }
+
+// The part of the recording that these records account for.
+pub spec fn facts(records: [Record]) -> [Fact] { records.flat_map(record => facts_of(record)) }
+
+pub spec fn facts_of(record: Record) -> [Fact] {
+  match record {
+    :row(row) => [Fact.row(row)]
+    :quiet(summary) => row_facts(summary.rows)
+    :broken(place) => [Fact.broken(place)]
+  }
+}
+
+pub fn Record.line(self) -> Text {
+  match self {
+    :row(row) => row.line()
+    :quiet(summary) => summary.line()
+    :broken(:gap(first, last)) => "gap {first} {last}"
+    :broken(:rewind(from, to)) => "rewind {from} {to}"
+  }
+}
