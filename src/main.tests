@@ -7,7 +7,7 @@ fn with_tool(scene: fn()) {
 
 test "reads a file or standard input" with scenarios {
   with_tool(() => {
-    expected = CommandResult { stdout: "0 1 2\n1 3 -\n" }
+    expected = CommandResult { stdout: "quiet 0 1 1..3/2 2..2/1\n" }
     expect run_command("--sensors 2 in") == expected
     expect run_command("--sensors 2", input: "# post 4\n0 1 2\n\n1 3 -\n") == expected
     expect run_command("--sensors 2 -", input: "") == CommandResult {}
@@ -18,9 +18,21 @@ test "a damaged line is reported, and the rest goes on" with scenarios {
   with_tool(() => {
     expect run_command("--sensors 2", input: "0 1 2\n1 3\n2 5 6\n") == CommandResult {
       exit_code: 1,
-      stdout: "0 1 2\n2 5 6\n",
+      stdout: "quiet 0 0 1..1/1 2..2/1\ngap 1 1\nquiet 2 2 5..5/1 6..6/1\n",
       stderr: "keep-the-shaking: skipped line 2: there are fewer samples than sensors\n",
     }
+  })
+}
+
+test "one time far in the future doesn't cost the rows after it" with scenarios {
+  with_tool(() => {
+    expect run_command("--sensors 1", input: "1 5\n9000 6\n3 7\n4 8\n").stdout.lines() == [
+      "quiet 1 1 5..5/1",
+      "gap 2 8999",
+      "quiet 9000 9000 6..6/1",
+      "rewind 9000 3",
+      "quiet 3 4 7..8/2",
+    ]
   })
 }
 
@@ -33,9 +45,9 @@ test "a missing file is reported" with scenarios {
 
 test "output doesn't wait for more input" with scenarios {
   with_tool(() => {
-    process = start_command("--sensors 2")
+    process = start_command("--sensors 2 --summary 1")
     process.type_text("0 1 2\n1 3")
-    expect becomes_true(1s, () => process.stdout() == "0 1 2\n")
+    expect becomes_true(1s, () => process.stdout() == "quiet 0 0 1..1/1 2..2/1\n")
   })
 }
 

@@ -19,7 +19,7 @@ expect_text() {
 }
 
 printf '0 1 2\n1 3 -\n' > in
-printf '0 1 2\n1 3 -\n' > expected
+printf 'quiet 0 1 1..3/2 2..2/1\n' > expected
 expect_exit 0 "$PROGRAM" --sensors 2 in
 diff expected out
 
