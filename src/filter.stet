@@ -1,14 +1,14 @@
 // The whole filter, from rows to records. It uses no ports.
-import ./packing { Entry, Length, Packer, entry_facts }
+import ./packing { Entry, Packer, entry_facts }
 import ./records { Fact, Record, break_between, facts }
-import ./rows { Row, Time }
+import ./rows { Positive, Row, Time }
 
 pub type Filter {
   packer: Packer,
   previous: Time?,  // the time of the latest row
 }
 
-pub fn Filter.new(rows_per_summary: Length) -> Filter {
+pub fn Filter.new(rows_per_summary: Positive) -> Filter {
   claim result.held() == [] and result.previous is none
 
   Filter { packer: Packer(rows_per_summary), previous: none }

@@ -3,7 +3,7 @@ import cli
 import io
 import ./filter { Filter }
 import ./records { Record }
-import ./rows
+import ./rows { Positive }
 
 const program: Literal = "keep-the-shaking"
 
@@ -14,8 +14,6 @@ data Options {
   sensors: Positive,         // how many samples each row has
   summary: Positive = 1000,  // the most rows that one summary covers
 }
-
-type Positive = Int where it >= 1
 
 Options is cli.Cli { file as "FILE" }
 

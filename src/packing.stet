@@ -1,9 +1,7 @@
 // Turns rows whose fate has been decided into records, keeping them in order.
 import ./records { Break, Fact, Record, facts, row_facts }
-import ./rows { Row }
+import ./rows { Positive, Row }
 import ./summaries { Summary }
-
-pub type Length = Int where it >= 1
 
 // A row, and the break that came just before it.
 pub data Entry { after: Break?, row: Row }
@@ -17,11 +15,11 @@ pub spec fn entry_facts(entry: Entry) -> [Fact] {
 }
 
 pub type Packer {
-  rows_per_summary: Length,
+  rows_per_summary: Positive,
   open: Summary?,  // the summary that's still taking rows
 }
 
-pub fn Packer.new(rows_per_summary: Length) -> Packer {
+pub fn Packer.new(rows_per_summary: Positive) -> Packer {
   claim result.held() == []
 
   Packer { rows_per_summary, open: none }

@@ -1,0 +1,56 @@
+const tuning = Tuning { short: 1, long: 4, on: 4, off: 2, floor: 1 }
+
+// Shows a ^ for each row in which the sensor votes. With `short` at 1, the recent level is just the
+// distance from the sample before. The background is learned from the first four rows alone.
+fn votes(samples: [Int?], in_event: Bool = false) -> Text {
+  var sensor = Sensor(), shown = ""
+  for time, sample in samples {
+    sensor.observe(time, sample, in_event, tuning)
+    shown.add(if sensor.is_voting() { "^" } else { "." })
+    if time < 4 { sensor.learn(tuning) }
+  }
+
+  shown
+}
+
+test "a sensor rises at exactly the on ratio, and settles just under the off ratio" {
+  // The first four distances are 0, 4, 4 and 4, so the background is 3.
+  expect votes([0, 4, 0, 4, 15, 3, 9, 4, 15]) == ".....^^.."
+}
+
+test "a constant offset isn't shaking" {
+  offset = each(-8_000_000, 8_000_000)
+  expect votes([0, 4, 0, 4, 15, 3, 9, 4, 15].map(value => some(value + offset))) == ".....^^.."
+}
+
+test "a sensor doesn't vote until it has a background" {
+  expect votes([0, 0, 0, 900, 9000]) == "....^"
+}
+
+test "the floor keeps a flat sensor from rising at the least flicker" {
+  expect votes([7, 7, 7, 7, 10, 6]) == ".....^"
+}
+
+test "an offset that moved during a silence isn't shaking" {
+  expect votes([0, 4, 0, 4, none, 5000, 5004, 0]) == ".......^"
+}
+
+test "a rise from before a long silence only counts in an event" {
+  slow = Tuning { ..tuning, short: 2 }
+  in_event = each(false, true)
+  var sensor = Sensor { heard: 0, learned: 4 }
+  sensor.observe(1, 1000, in_event, slow)
+  expect sensor.is_voting()
+  sensor.observe(2, none, in_event, slow)
+  expect not sensor.is_voting()
+
+  time = each(3, 4)
+  sensor.observe(time, 500, in_event, slow)
+  expect sensor.is_voting() == (in_event or time == 3)
+}
+
+test "the widest swings don't overflow" {
+  (low, high) = (Int.min_value(), Int.max_value())
+  expect votes([low, low, low, low, high, low, high]) == "....^^^"
+  expect votes([low, high, low, high, low, high]) == "......"
+}
