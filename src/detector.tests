@@ -1,0 +1,61 @@
+const tuning = Tuning { short: 1, long: 4, on: 4, off: 2, floor: 1 }
+
+// Each sensor is drawn as a text with a character for each row: a digit for how far its sample
+// moved, or a space for no sample. Returns an E for each row that's in an event. Four flat rows
+// come first.
+fn events(traces: [Text], agree: Positive = 2, tail: Count = 0) -> Text {
+  var detector = Detector(Rules { tuning, agree, tail })
+  for time in 0..4 {
+    detector.observe(Row { time, samples: traces.map(_ => some(0)) })
+  }
+
+  var values = traces.map(_ => 0), shown = ""
+  for at in 0..traces[0].size {
+    var samples = List<Int?>()
+    for sensor, drawn in traces {
+      step = drawn[at].to_digit(10)
+      values[sensor] += step else 0
+      samples.push(step.map(_ => values[sensor]))
+    }
+
+    detector.observe(Row { time: 4 + at, samples })
+    shown.add(if detector.in_event { "E" } else { "." })
+  }
+
+  shown
+}
+
+test "one sensor alone can't start an event, unless that's allowed" {
+  expect events(["09990", "00000", "00000"]) == "....."
+  expect events(["09990", "     ", "     "]) == "....."
+  expect events(["09990", "00000", "00000"], agree: 1) == ".EEE."
+}
+
+test "sensors have to be raised at the same time" {
+  expect events(["09000", "00900", "00090"]) == "....."
+  expect events(["09990", "00990", "00000"]) == "..EE."
+  expect events(["09990", "00990", "00000"], agree: 3) == "....."
+}
+
+test "an event goes on for its tail, which more shaking starts again" {
+  expect events(["900900000", "900900000"], tail: 2) == "EEEEEE..."
+  expect events(["900090000", "900090000"], tail: 2) == "EEE.EEE.."
+}
+
+test "a sensor that stays noisy can't hold an event open" {
+  expect events(["99999", "99000", "00000"]) == "EE..."
+}
+
+test "the last sensor that reports can carry an event on" {
+  expect events(["99990", "9    ", "9    "]) == "EEEE."
+  expect events(["9    ", "9    "], tail: 1) == "EE..."
+}
+
+test "a long tremor can't hide itself" {
+  tremor = "4".repeat(5000) + "0"
+  expect events([tremor, tremor]) == "E".repeat(5000) + "."
+}
+
+test "outside an event, the background gets used to a noisy sensor" {
+  expect events(["999999999", "000000009"]) == "........."
+}
