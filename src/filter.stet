@@ -1,21 +1,30 @@
 // The whole filter, from rows to records. It uses no ports.
+import ./detector { Count, Detector, Rules }
 import ./packing { Entry, Packer, entry_facts }
-import ./records { Fact, Record, break_between, facts }
+import ./records { Fact, Record, break_between, copied, facts }
 import ./rows { Positive, Row, Time }
 
 pub type Filter {
+  detector: Detector,
   packer: Packer,
-  previous: Time?,  // the time of the latest row
+  lead: Count,
+  lead_up: Deque<Entry> = Deque(),  // the latest quiet rows, which an event would release
+  previous: Time? = none,           // the time of the latest row
 }
+  claim @lead_up.size <= @lead
 
-pub fn Filter.new(rows_per_summary: Positive) -> Filter {
+pub fn Filter.new(rules: Rules, lead: Count, rows_per_summary: Positive) -> Filter {
   claim result.held() == [] and result.previous is none
 
-  Filter { packer: Packer(rows_per_summary), previous: none }
+  Filter { detector: Detector(rules), packer: Packer(rows_per_summary), lead }
 }
 
 // What has been taken in, and isn't in any record yet.
-spec fn Filter.held(self) -> [Fact] { @packer.held() }
+spec fn Filter.held(self) -> [Fact] { @packer.held() + entries_facts(@lead_up.into_list()) }
+
+spec fn entries_facts(entries: [Entry]) -> [Fact] { entries.flat_map(entry => entry_facts(entry)) }
+
+spec fn rows_of(entries: [Entry]) -> [Row] { entries.map(entry => entry.row) }
 
 // Takes the next row, and returns the records that are now ready to send.
 pub fn Filter.push(edit self, row: Row) -> List<Record> {
@@ -24,14 +33,69 @@ pub fn Filter.push(edit self, row: Row) -> List<Record> {
     == (old self).held() + entry_facts(Entry { after: break_between(old @previous, row.time), row })
   claim @previous == row.time
 
+  // A row in an event is copied at once, after all of its lead-up. No other row is copied.
+  claim copied(result)
+    == if @detector.in_event { rows_of((old @lead_up).into_list()) + [row] } else { [] }
+
+  // A quiet row isn't summarized until `lead` more have come.
+  claim @lead == old @lead
+  claim @lead_up.size == if @detector.in_event { 0 } else { min(old @lead_up.size + 1, @lead) }
+
   entry = Entry { after: break_between(@previous, row.time), row }
   @previous = row.time
-  @packer.summarize(entry)
+  was_in_event = @detector.in_event
+  @detector.observe(row)
+
+  var ready = List<Record>()
+  if @detector.in_event and not was_in_event {
+    // The alert goes ahead of the lead-up, which may take the link a while.
+    ready = @packer.close()
+    ready.push(:event(row.time, @detector.voters()))
+  } else if was_in_event and not @detector.in_event {
+    ready.push(:settled(row.time))
+  }
+
+  @lead_up.push_back(entry)
+  if @detector.in_event {
+    ready.append(copy_all(edit @packer, replace(edit @lead_up, Deque()).into_list()))
+  } else if @lead_up.size > @lead {
+    ready.append(summarize_oldest(edit @packer, edit @lead_up))
+  }
+
+  ready
+}
+
+fn copy_all(edit packer: Packer, entries: [Entry]) -> List<Record> {
+  claim facts(result) + packer.held() == (old packer).held() + entries_facts(entries)
+  claim copied(result) == rows_of(entries)
+
+  var ready = List<Record>()
+  for entry in entries { ready.append(packer.pass(entry)) }
+  ready
+}
+
+fn summarize_oldest(edit packer: Packer, edit entries: Deque<Entry>) -> List<Record> {
+  require entries.size > 0
+  claim facts(result) + packer.held() + entries_facts(entries.into_list())
+    == (old packer).held() + entries_facts((old entries).into_list())
+  claim copied(result) == [] and entries.size == old entries.size - 1
+
+  spec before = entries.into_list()
+  oldest = entries.pop_front() else panic("there's at least one")
+  prove before == [oldest] + entries.into_list()
+  packer.summarize(oldest)
 }
 
 // Returns all that's still held, for when the input ends.
 pub fn Filter.finish(take self) -> List<Record> {
   claim facts(result) == (old self).held()
 
-  @packer.close()
+  var ready = List<Record>()
+  while not @lead_up.is_empty() {
+    invariant facts(ready) + @held() == (old self).held()
+
+    ready.append(summarize_oldest(edit @packer, edit @lead_up))
+  }
+
+  ready + @packer.close()
 }

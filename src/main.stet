@@ -1,9 +1,11 @@
 // The command: reads rows from a file or standard input, and writes each result as it's ready.
 import cli
 import io
+import ./detector { Count, Rules }
 import ./filter { Filter }
 import ./records { Record }
 import ./rows { Positive }
+import ./sensors { Ratio, Tuning }
 
 const program: Literal = "keep-the-shaking"
 
@@ -12,10 +14,26 @@ const program: Literal = "keep-the-shaking"
 data Options {
   file: cli.FileOrDash?,     // the recording, or else standard input
   sensors: Positive,         // how many samples each row has
+  agree: Positive = 2,       // how many sensors have to rise together to start an event
+  short: Positive = 100,     // how many samples the recent shaking averages over
+  long: Positive = 3000,     // how many samples the background averages over
+  on: Ratio = 4,             // a sensor rises at this many times its background
+  off: Ratio = 1.5,          // and settles below this many
+  floor: Positive = 1,       // the least background to compare with, in counts
+  lead: Count = 1000,        // how many rows to copy before an event
+  tail: Count = 1000,        // how many rows to copy after the sensors settle
   summary: Positive = 1000,  // the most rows that one summary covers
 }
+  where agree <= sensors, "--agree is more than --sensors, so no event could start",
+    short < long, "--short has to be less than --long",
+    off <= on, "--off is above --on"
 
-Options is cli.Cli { file as "FILE" }
+Options is cli.Cli { file as "FILE", on as "--on RATIO", off as "--off RATIO" }
+
+fn Options.filter(self) -> Filter {
+  tuning = Tuning { short: @short, long: @long, on: @on, off: @off, floor: @floor }
+  Filter(Rules { tuning, agree: @agree, tail: @tail }, @lead, @summary)
+}
 
 table Outcome   | exit_code: u8 {
   complete      | 0
@@ -55,7 +73,7 @@ fn feed(edit filter: Filter, options: Options) -> Outcome {
 }
 
 fn run(options: Options) -> Outcome {
-  var filter = Filter(options.summary)
+  var filter = options.filter()
   outcome = feed(edit filter, options) catch io.Error(error) {
     Log.line("{program}: {error}")
     Outcome.read_failed

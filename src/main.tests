@@ -26,13 +26,66 @@ test "a damaged line is reported, and the rest goes on" with scenarios {
 
 test "one time far in the future doesn't cost the rows after it" with scenarios {
   with_tool(() => {
-    expect run_command("--sensors 1", input: "1 5\n9000 6\n3 7\n4 8\n").stdout.lines() == [
-      "quiet 1 1 5..5/1",
-      "gap 2 8999",
-      "quiet 9000 9000 6..6/1",
-      "rewind 9000 3",
-      "quiet 3 4 7..8/2",
-    ]
+    expect run_command("--sensors 1 --agree 1", input: "1 5\n9000 6\n3 7\n4 8\n").stdout.lines()
+      == [
+        "quiet 1 1 5..5/1",
+        "gap 2 8999",
+        "quiet 9000 9000 6..6/1",
+        "rewind 9000 3",
+        "quiet 3 4 7..8/2",
+      ]
+  })
+}
+
+const small = "--sensors 2 --short 1 --long 3 --lead 2 --tail 1"
+
+test "a tremor is copied with its lead-up and tail" with scenarios {
+  input = """
+    0 0 100
+    1 1 101
+    2 0 100
+    4 1 101
+    5 0 100
+    6 50 40
+    7 -50 160
+    8 -50 160
+    9 -49 161
+    10 -50 160
+    """
+  expected = """
+    quiet 0 2 0..1/3 100..101/3
+    event 6 sensors 1 2
+    gap 3 3
+    4 1 101
+    5 0 100
+    6 50 40
+    7 -50 160
+    8 -50 160
+    settled 9
+    quiet 9 10 -50..-49/2 160..161/2
+
+    """
+  with_tool(() => {
+    expect run_command(small, input: input) == CommandResult { stdout: expected }
+  })
+}
+
+table Mistake   | arguments: Str            | message: Str {
+  no_sensors    | ""                        | "--sensors is needed"
+  lone_sensor   | "--sensors 1"             | "--agree is more than --sensors"
+  windows       | "--sensors 2 --long 100"  | "--short has to be less than --long"
+  ratios        | "--sensors 2 --off 4.01"  | "--off is above --on"
+  low_ratio     | "--sensors 2 --off 1"     | "--off: has to be more than 1"
+  negative_lead | "--sensors 2 --lead -1"   | "--lead"
+  empty_summary | "--sensors 2 --summary 0" | "--summary"
+}
+
+test "options that make no sense are refused" with scenarios {
+  mistake = each(Mistake.all)
+  with_tool(() => {
+    refused = run_command(mistake.arguments)
+    expect refused.exit_code == 2 and refused.stdout == ""
+    expect refused.stderr.contains(mistake.message)
   })
 }
 
@@ -45,7 +98,7 @@ test "a missing file is reported" with scenarios {
 
 test "output doesn't wait for more input" with scenarios {
   with_tool(() => {
-    process = start_command("--sensors 2 --summary 1")
+    process = start_command("--sensors 2 --summary 1 --lead 0")
     process.type_text("0 1 2\n1 3")
     expect becomes_true(1s, () => process.stdout() == "quiet 0 0 1..1/1 2..2/1\n")
   })

@@ -7,7 +7,13 @@ pub type Break =
   | gap(first: Time, last: Time)  // Nothing was recorded at these times.
   | rewind(from: Time, to: Time)  // The clock stood still or went back.
 
-pub type Record = row(Row) | quiet(Summary) | broken(Break)
+pub type Record =
+  | row(Row)
+  | quiet(Summary)
+  | broken(Break)
+  // These sensors started an event in the row at this time.
+  | event(time: Time, sensors: List<Int>)
+  | settled(time: Time)  // The row at this time is the first after the event.
 
 pub fn break_between(previous: Time?, time: Time) -> Break? {
   claim (result is none) == (previous is none or previous is some(last) and time == last + 1)
@@ -37,7 +43,13 @@ pub spec fn facts_of(record: Record) -> [Fact] {
     :row(row) => [Fact.row(row)]
     :quiet(summary) => row_facts(summary.rows)
     :broken(place) => [Fact.broken(place)]
+    :event(_, _) | :settled(_) => []
   }
+}
+
+// The rows that these records give at full detail.
+pub spec fn copied(records: [Record]) -> [Row] {
+  records.flat_map(record => if record is :row(row) { [row] } else { [] })
 }
 
 pub fn Record.line(self) -> Text {
@@ -46,5 +58,7 @@ pub fn Record.line(self) -> Text {
     :quiet(summary) => summary.line()
     :broken(:gap(first, last)) => "gap {first} {last}"
     :broken(:rewind(from, to)) => "rewind {from} {to}"
+    :event(time, sensors) => "event {time} sensors {sensors.map(number => "{number}").join(" ")}"
+    :settled(time) => "settled {time}"
   }
 }
