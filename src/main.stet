@@ -1,6 +1,8 @@
 // The command: reads rows from a file or standard input, and writes each result as it's ready.
 import cli
 import io
+import sockets
+import tasks
 import ./detector { Count, Rules }
 import ./filter { Filter }
 import ./records { Record }
@@ -8,6 +10,9 @@ import ./rows { Positive }
 import ./sensors { Ratio, Tuning }
 
 const program: Literal = "keep-the-shaking"
+
+// How long a slow link gets, after a signal to stop, to take what the filter still holds.
+const stop_grace = 30s
 
 // Passes ground motion at full detail around tremors, and summarizes the quiet stretches.
 // Each line of input is a sample number and then one integer, or -, for each sensor.
@@ -40,6 +45,7 @@ table Outcome   | exit_code: u8 {
   damaged_lines | 1
   read_failed   | 2
   write_failed  | 3
+  stopped       | 0  // The program then ends by the signal that stopped it.
 }
 
 type WriteFailed { error: io.Error }
@@ -48,7 +54,9 @@ fn send(ready: [Record]) {
   if ready.is_empty() { return }
   var text = ""
   for record in ready { text.add("{record.line()}\n") }
-  io.write_stdout(text) catch error { fail WriteFailed { error } }
+
+  // A signal stops the reading only, since these records are no longer held anywhere else.
+  tasks.uncanceled(forever, () => io.write_stdout(text)) catch error { fail WriteFailed { error } }
 }
 
 // A damaged line is reported and skipped, since nobody is at the post to restart the filter.
@@ -72,11 +80,16 @@ fn feed(edit filter: Filter, options: Options) -> Outcome {
   outcome
 }
 
+// However the input ends, all that the filter holds is sent.
 fn run(options: Options) -> Outcome {
   var filter = options.filter()
   outcome = feed(edit filter, options) catch io.Error(error) {
-    Log.line("{program}: {error}")
-    Outcome.read_failed
+    if error.reason is :canceled {
+      Outcome.stopped
+    } else {
+      Log.line("{program}: {error}")
+      Outcome.read_failed
+    }
   }
 
   send(filter.finish())
@@ -85,10 +98,13 @@ fn run(options: Options) -> Outcome {
 
 fn main() -> u8 {
   options = cli.read<Options>(program) catch e { return cli.report(e) }
-  outcome = run(options) catch failure {
-    Log.line("{program}: output was lost: {failure.error}")
-    Outcome.write_failed
-  }
+  (outcome, received) = sockets.until_signal([:int, :term, :hup], stop_grace, () => {
+    run(options) catch failure {
+      Log.line("{program}: output was lost: {failure.error}")
+      Outcome.write_failed
+    }
+  })
 
+  if received is some(signal) { Signals.exit_with_signal(signal) }
   outcome.exit_code
 }

@@ -1,4 +1,5 @@
 // These tests run the real main on a simulated machine.
+import unix
 import server/scenarios { CommandResult, becomes_true, run_command, start_command }
 
 fn with_tool(scene: fn()) {
@@ -101,6 +102,20 @@ test "output doesn't wait for more input" with scenarios {
     process = start_command("--sensors 2 --summary 1 --lead 0")
     process.type_text("0 1 2\n1 3")
     expect becomes_true(1s, () => process.stdout() == "quiet 0 0 1..1/1 2..2/1\n")
+  })
+}
+
+test "a signal to stop sends what's held, but not half a line" with scenarios {
+  with_tool(() => {
+    process = start_command("--sensors 2 --lead 1")
+    process.type_text("0 1 2\n1 3 4\n2 5 6")
+    expect process.wait_for_exit(1s) is none
+    expect process.stdout() == ""
+
+    (signal, exit_code) = each((unix.SignalKind.term, 143), (:int, 130), (:hup, 129))
+    process.signal(signal)
+    expect process.wait_for_exit(1s) == exit_code
+    expect process.stdout() == "quiet 0 1 1..3/2 2..4/2\n" and process.stderr() == ""
   })
 }
 
