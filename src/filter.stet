@@ -80,9 +80,7 @@ fn summarize_oldest(edit packer: Packer, edit entries: Deque<Entry>) -> List<Rec
     == (old packer).held() + entries_facts((old entries).into_list())
   claim copied(result) == [] and entries.size == old entries.size - 1
 
-  spec before = entries.into_list()
   oldest = entries.pop_front() else panic("there's at least one")
-  prove before == [oldest] + entries.into_list()
   packer.summarize(oldest)
 }
 
