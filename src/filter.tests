@@ -1,5 +1,4 @@
 // Compares the filter with a plain model, which sees the whole recording at once.
-import arrays
 import random
 import ./sensors { Tuning }
 
@@ -187,12 +186,16 @@ test "the output matches the model's" (stretches: List<Stretch>, settings: Setti
   expect filtered(rows, settings) == model(rows, settings)
 }
 
+fn mostly_calm(edit rng: random.Rng) -> Motion {
+  if rng.below(8) < 3 { :calm } else { Motion.all[rng.below(Motion.all.size)] }
+}
+
 // Generated recordings are short, so this one is long, and is checked to have every kind of line.
 test "a long recording matches the model's" {
   var rng = random.new(each(1..=20))
   stretches = List.filled_by(300, _ => Stretch {
     tick: Tick.all[rng.below(Tick.all.size)],
-    motions: arrays.map([0, 1, 2], _ => Motion.all[max(rng.below(8) - 3, 0)]),
+    motions: [mostly_calm(edit rng), mostly_calm(edit rng), mostly_calm(edit rng)],
     extra_rows: rng.below(4),
   })
 
