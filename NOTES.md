@@ -17,3 +17,22 @@
 4. One sensor alone can't start an event when agreement is required.
 5. When enough sensors rise together, the lead-up and every row until they settle are copied.
 6. The background level stays frozen during an event, so a long tremor can't hide itself.
+
+## Other rules
+- Blank lines, and lines that begin with `#`, are ignored. Spaces or tabs separate the numbers.
+- Samples are 64-bit integers, and so are times, from 0 up. A copy keeps the value and not the
+  spelling, so `+007` is sent as `7`.
+- A last line with no line ending counts as a row, unless a signal cut it off.
+- A damaged line is skipped whole, so its time shows as a gap if there are rows on both sides of it.
+- The lead-up and the tail are counted in rows, so they reach across gaps. A lead-up doesn't reach
+  back into the event before.
+- A gap doesn't end an event. If the input ends during one, there's no `settled` line.
+- A gap is stated along with the row after it. While the input is stalled, nothing is sent.
+- A sensor doesn't vote in a row where it has no sample, and a missing sample never lowers the
+  agreement that it takes to start an event.
+- During an event, if fewer than `--agree` sensors give samples, it goes on while all of them vote.
+- When a sensor's time moves by more than `--short` between two of its samples, its center starts
+  afresh. Outside an event, so does its recent level. Its background is always kept.
+- Outside an event the background goes on learning, even for a sensor that's raised alone.
+- Nothing is saved between runs. After a restart, the first `--long` rows can't start an event.
+- After a signal to stop, the link gets 30 seconds to take what's held. A power cut loses it.
