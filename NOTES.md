@@ -22,7 +22,7 @@
 - Blank lines, and lines that begin with `#`, are ignored. Spaces or tabs separate the numbers.
 - Samples are 64-bit integers, and so are times, from 0 up. A copy keeps the value and not the
   spelling, so `+007` is sent as `7`.
-- A last line with no line ending counts as a row, unless a signal cut it off.
+- A last line with no line ending counts as a row, unless a signal or a failed read cut it off.
 - A damaged line is skipped whole, so its time shows as a gap if there are rows on both sides of it.
 - The lead-up and the tail are counted in rows, so they reach across gaps. A lead-up doesn't reach
   back into the event before.

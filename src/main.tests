@@ -1,4 +1,5 @@
 // These tests run the real main on a simulated machine.
+import system
 import unix
 import server/scenarios { CommandResult, becomes_true, run_command, start_command }
 
@@ -119,11 +120,71 @@ test "a signal to stop sends what's held, but not half a line" with scenarios {
   })
 }
 
-test "a link that goes away is reported" with scenarios {
+test "a link that goes away is reported, even if the input goes on" with scenarios {
   with_tool(() => {
-    process = start_command("--sensors 2 in")
+    process = start_command(each("--sensors 2 in", "--sensors 2 --summary 1 --lead 0"))
     process.close_output()
+    process.type_text("0 1 2\n")
     expect process.wait_for_exit(1m) == 3
     expect process.stderr().starts_with("keep-the-shaking: output was lost: ")
+  })
+}
+
+// A logger that gives one of its pieces to each read, and then breaks.
+shared type FailingLogger { pieces: List<Text> }
+
+FailingLogger is Stdin {
+  fn read(edit self, _max_bytes: Int) -> Stdin.read {
+    if @pieces.is_empty() { :failed(:other) } else { :ok(@pieces.remove(0).into_bytes()) }
+  }
+
+  fn read_into(edit self, edit into: [u8]) -> Stdin.read_into {
+    system.copy_input_(@read(into.size), edit into)
+  }
+
+  forward open_file, stat_file
+}
+
+fn main_on_failing_logger() -> u8 {
+  with Stdin = FailingLogger { pieces: ["0 1 2\n1 3", " 4\n2 5 6\n3 7 8"] } { main() }
+}
+
+test "a failed read sends what's held, but not half a line" with scenarios {
+  scenarios.run(main_on_failing_logger, autostart: false, () => {
+    expect run_command("--sensors 2 --lead 1") == CommandResult {
+      exit_code: 2,
+      stdout: "quiet 0 2 1..5/3 2..6/3\n",
+      stderr: "keep-the-shaking: \"standard input\": the system reported an error\n",
+    }
+  })
+}
+
+// A link that takes this long to accept each write.
+type SlowLink { delay: Duration }
+
+SlowLink is Stdout {
+  fn write_unbuffered(self, data: [u8], more_ms: Int) -> Stdout.write_unbuffered {
+    _ = tasks.sleep(@delay)
+    Stdout.write_unbuffered(data, more_ms)
+  }
+
+  forward write, flush
+}
+
+fn main_on_slow_link(delay: Duration) -> u8 {
+  with Stdout = SlowLink { delay } { main() }
+}
+
+test "after a signal, the link gets 30 seconds and no more" with scenarios {
+  (delay, sent) = each((29.5s, "quiet 0 1 1..3/2 2..4/2\n"), (30.5s, ""))
+  scenarios.run(() => main_on_slow_link(delay), autostart: false, () => {
+    process = start_command("--sensors 2")
+    process.type_text("0 1 2\n1 3 4\n")
+    expect process.wait_for_exit(1s) is none
+
+    process.signal(:term)
+    expect process.wait_for_exit(29s) is none
+    expect process.wait_for_exit(2s) == 143
+    expect process.stdout() == sent
   })
 }
