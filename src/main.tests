@@ -1,7 +1,9 @@
 // These tests run the real main on a simulated machine.
+import random
 import system
 import unix
 import server/scenarios { CommandResult, becomes_true, run_command, start_command }
+import ./model
 
 fn with_tool(scene: fn()) {
   scenarios.run(main, autostart: false, files: [("in", "0 1 2\r\n1 3 -")], scene)
@@ -72,6 +74,43 @@ test "a tremor is copied with its lead-up and tail" with scenarios {
   })
 }
 
+fn arguments(settings: model.Settings) -> Text {
+  Rules { tuning, agree, tail } = settings.rules()
+  "--sensors 3 --agree {agree} --short {tuning.short} --long {tuning.long}"
+    + " --on {tuning.on} --off {tuning.off} --floor {tuning.floor}"
+    + " --lead {settings.lead} --tail {tail} --summary {1 + settings.summary}"
+}
+
+test "every option has the effect that it has in the model" with scenarios {
+  var rng = random.new(each(1..=12))
+  rows = model.long_recording(edit rng)
+  settings = model.Settings {
+    short: rng.below(4),
+    long: rng.below(4),
+    on: rng.below(4),
+    off: rng.below(4),
+    floor: rng.below(4),
+    agree: rng.below(4),
+    lead: rng.below(4),
+    tail: rng.below(4),
+    summary: rng.below(4),
+  }
+
+  input = rows.map(row => row.line()).join("\n")
+  expected = model.output(rows, settings).join("\n") + "\n"
+  with_tool(() => {
+    expect run_command(arguments(settings), input: input) == CommandResult { stdout: expected }
+  })
+}
+
+test "the defaults are the ones that README.md gives" {
+  defaults = Options { file: none, sensors: 3 }
+  Options { agree, short, long, on, off, floor, lead, tail, summary, .. } = defaults
+  expect agree == 2 and short == 100 and long == 3000
+  expect on == 4 and off == 1.5 and floor == 1
+  expect lead == 1000 and tail == 1000 and summary == 1000
+}
+
 table Mistake   | arguments: Str            | message: Str {
   no_sensors    | ""                        | "--sensors is needed"
   lone_sensor   | "--sensors 1"             | "--agree is more than --sensors"
@@ -88,6 +127,14 @@ test "options that make no sense are refused" with scenarios {
     refused = run_command(mistake.arguments)
     expect refused.exit_code == 2 and refused.stdout == ""
     expect refused.stderr.contains(mistake.message)
+  })
+}
+
+test "options right at their limits are accepted" with scenarios {
+  options = each("--long 101", "--off 4", "--off 1.01", "--lead 0 --tail 0")
+  with_tool(() => {
+    expect run_command("--sensors 2 {options} in")
+      == CommandResult { stdout: "quiet 0 1 1..3/2 2..2/1\n" }
   })
 }
 

@@ -53,7 +53,7 @@ output = subprocess.run(
 ).stdout
 
 # The lines have to cover each time once, in order.
-due, copied, marks = START, set(), []
+due, copied, marks, summaries = START, set(), [], []
 for line in output.splitlines():
     kind, *words = line.split()
     if kind in ("event", "settled"):
@@ -65,12 +65,18 @@ for line in output.splitlines():
             assert not any(time in rows for time in times), line
         else:
             assert words[2:] == [range_text(column) for column in zip(*map(rows.get, times))], line
+            summaries.append(times)
         due = times.stop
     else:
         assert line == row_line(due, rows[due]), line
         copied.add(due - START)
         due += 1
 assert due == START + ROWS
+
+# A summary covers 1000 rows, unless a gap, a lead-up or the end of the input cuts it short.
+for times in summaries:
+    is_cut_short = times.stop not in rows or times.stop - START in copied
+    assert len(times) == 1000 or len(times) < 1000 and is_cut_short, times
 
 # The quake and the tremor are the only events, and each comes whole, from before its onset.
 assert [kind for kind, _ in marks] == ["event", "settled"] * 2, marks
