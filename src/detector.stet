@@ -1,8 +1,6 @@
 // Decides from all the sensors together when an event starts and ends.
-import ./rows { Positive, Row }
+import ./rows { Count, Positive, Row }
 import ./sensors { Sensor, Tuning }
-
-pub type Count = Int where it >= 0
 
 pub data Rules {
   tuning: Tuning,

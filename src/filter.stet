@@ -1,8 +1,8 @@
 // The whole filter, from rows to records. It uses no ports.
-import ./detector { Count, Detector, Rules }
+import ./detector { Detector, Rules }
 import ./packing { Entry, Packer, entry_facts }
 import ./records { Fact, Record, break_between, copied, facts }
-import ./rows { Positive, Row, Time }
+import ./rows { Count, Positive, Row, Time }
 
 pub type Filter {
   detector: Detector,

@@ -3,10 +3,10 @@ import cli
 import io
 import sockets
 import tasks
-import ./detector { Count, Rules }
+import ./detector { Rules }
 import ./filter { Filter }
 import ./records { Record }
-import ./rows { Positive }
+import ./rows { Count, Positive }
 import ./sensors { Ratio, Tuning }
 
 const program: Literal = "keep-the-shaking"

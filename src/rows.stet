@@ -3,6 +3,7 @@
 // A sample number. It goes up by one with each row of an unbroken recording.
 pub type Time = Int where it >= 0
 
+pub type Count = Int where it >= 0
 pub type Positive = Int where it >= 1
 
 // What the sensors read at one time. A sensor that gave no reading has none.

@@ -1,5 +1,5 @@
 // Compares one sensor's recent shaking with its background level.
-import ./rows { Positive, Time }
+import ./rows { Count, Positive, Time }
 
 // A multiple of the background level.
 pub type Ratio = Decimal(2) where it > 1, "has to be more than 1"
@@ -25,7 +25,7 @@ pub type Sensor {
   pub readonly shaking: Level? = none,  // the latest row's distance from that, if it had a sample
   pub readonly recent: Level = 0,
   pub readonly background: Level = 0,
-  pub readonly learned: Int = 0,  // how many samples are in the background, up to `long`
+  pub readonly learned: Count = 0,  // how many samples are in the background, up to `long`
   pub readonly is_raised: Bool = false,
 }
 
@@ -37,15 +37,11 @@ pub fn Sensor.is_voting(self) -> Bool { @is_raised and @shaking is not none }
 // Takes the sensor's part of a row. Only `learn` changes the background.
 pub fn Sensor.observe(edit self, time: Time, sample: Int?, in_event: Bool, tuning: Tuning) {
   claim @background == old @background and @learned == old @learned
+  claim @has_measured(old self, time, sample, in_event, tuning)
+  claim @has_voted(old self, time, sample, in_event, tuning)
 
-  // It rises at the `on` ratio, and not before. It votes for no less than the `off` ratio.
-  claim if sample is not none and not old @is_raised {
-    @is_voting() == (@learned >= tuning.long and @reaches(tuning.on, tuning))
-  }
-
-  claim if sample is not none and old @is_raised and in_event {
-    @is_voting() == (@learned >= tuning.long and @reaches(tuning.off, tuning))
-  }
+  // However long an event has lasted, shaking that stays at the `off` ratio keeps its vote.
+  claim if in_event and (old self).is_sustained_by(@shaking, tuning) { @is_voting() }
 
   // However it's tuned, a sensor that's silent, or no livelier than usual, never votes.
   claim if @is_voting() { sample is not none and @recent > @background }
@@ -72,12 +68,11 @@ pub fn Sensor.observe(edit self, time: Time, sample: Int?, in_event: Bool, tunin
   @is_raised = @learned >= tuning.long and hundredths >= needed.units
 }
 
-pub spec fn Sensor.reaches(self, ratio: Ratio, tuning: Tuning) -> Bool {
-  @recent * 100 >= ratio.units * max(@background, tuning.floor * one_count)
-}
-
 // Counts the latest row in the background, which is a plain mean until it has `long` samples.
 pub fn Sensor.learn(edit self, tuning: Tuning) {
+  claim @has_learned(old self, tuning)
+  claim self == Sensor { ..old self, background: @background, learned: @learned }
+
   shaking = @shaking else return
   @learned = min(@learned + 1, tuning.long)
   @background = moved_toward(@background, shaking, @learned)
@@ -85,5 +80,85 @@ pub fn Sensor.learn(edit self, tuning: Tuning) {
 
 // One step of an exponential moving average.
 fn moved_toward(average: i128, value: i128, window: Int) -> i128 {
+  claim if window >= 1 { is_average(result, average, value, window) }
+
   average + (value - average) / window
+}
+
+// The rest of this file is for the claims. `before` is the sensor as it was before the row.
+
+// Its shaking is this sample's distance from its center, and both averages have taken that in.
+pub spec fn Sensor.has_measured(
+  self,
+  before: Sensor,
+  time: Time,
+  sample: Int?,
+  in_event: Bool,
+  tuning: Tuning,
+) -> Bool {
+  value = sample
+    else return @shaking is none
+      and @heard == before.heard
+      and @center == before.center
+      and @recent == before.recent
+
+  position = value * one_count
+  is_stale = before.is_stale(time, tuning)
+  center = if is_stale { position } else { before.center }
+  recent = if is_stale and not in_event { before.background } else { before.recent }
+  distance = max(position - center, center - position)
+  @heard == time
+    and @shaking is some(shaking)
+    and shaking == distance
+    and is_average(@center, center, position, tuning.short)
+    and is_average(@recent, recent, distance, tuning.short)
+}
+
+// Once it has a background, it rises at exactly the `on` ratio, and then votes down to exactly the
+// `off` ratio. Outside an event, a long silence makes it rise afresh.
+pub spec fn Sensor.has_voted(
+  self,
+  before: Sensor,
+  time: Time,
+  sample: Int?,
+  in_event: Bool,
+  tuning: Tuning,
+) -> Bool {
+  if sample is none { return not @is_voting() and @is_raised == before.is_raised }
+  was_raised = before.is_raised and (in_event or not before.is_stale(time, tuning))
+  ratio = if was_raised { tuning.off } else { tuning.on }
+  @is_raised == (before.learned >= tuning.long and before.is_reached_by(@recent, ratio, tuning))
+    and @is_voting() == @is_raised
+}
+
+// Its background has taken in its latest shaking, if it had a sample.
+pub spec fn Sensor.has_learned(self, before: Sensor, tuning: Tuning) -> Bool {
+  shaking = @shaking else return @background == before.background and @learned == before.learned
+  @learned == min(before.learned + 1, tuning.long)
+    and is_average(@background, before.background, shaking, @learned)
+}
+
+// It's raised, and both its recent level and this new shaking are at the `off` ratio or above.
+pub spec fn Sensor.is_sustained_by(self, shaking: Level?, tuning: Tuning) -> Bool {
+  @is_raised
+    and @learned >= tuning.long
+    and @is_reached_by(@recent, tuning.off, tuning)
+    and shaking is some(level)
+    and @is_reached_by(level, tuning.off, tuning)
+}
+
+spec fn Sensor.is_stale(self, time: Time, tuning: Tuning) -> Bool {
+  last = @heard else return true
+  time > last + tuning.short or time < last - tuning.short
+}
+
+// The level is at least this many times the background, and this many times the floor.
+spec fn Sensor.is_reached_by(self, level: Int, ratio: Ratio, tuning: Tuning) -> Bool {
+  level * 100 >= ratio.units * max(@background, tuning.floor * one_count)
+}
+
+// But for rounding, `mixed` is one part `value` to `window - 1` parts `average`.
+spec fn is_average(mixed: Int, average: Int, value: Int, window: Int) -> Bool {
+  min(average, value) <= mixed <= max(average, value)
+    and -window < mixed * window - (value + average * (window - 1)) < window
 }
