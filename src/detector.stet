@@ -16,7 +16,7 @@ pub type Detector {
 }
 
 pub fn Detector.new(rules: Rules) -> Detector {
-  claim not result.in_event and result.rules == rules
+  claim not result.in_event and result.rules == rules and result.sensors == []
 
   Detector { rules }
 }
@@ -24,35 +24,12 @@ pub fn Detector.new(rules: Rules) -> Detector {
 // Takes the next row. `in_event` then says whether that row is part of an event.
 pub fn Detector.observe(edit self, row: Row) {
   require row.samples.size >= @sensors.size
-  claim @rules == old @rules and @sensors.size == row.samples.size
-
-  // An event starts exactly when enough sensors agree.
-  claim if not old @in_event { @in_event == (votes(@sensors) >= @rules.agree) }
-
-  // One sensor alone can't start one: two that gave a sample are each above their background.
-  claim if @in_event and not old @in_event and @rules.agree > 1 {
-    any one in 0..@sensors.size {
-      any other in 0..one { is_lively(self, row, one) and is_lively(self, row, other) }
-    }
-  }
-
-  // It goes on while enough sensors shake, and then for `tail` calm rows.
-  claim if old @in_event {
-    if holds_event(@sensors, @rules.agree) {
-      @in_event and @calm_rows == 0
-    } else if old @calm_rows < @rules.tail {
-      @in_event and @calm_rows == old @calm_rows + 1
-    } else {
-      not @in_event
-    }
-  }
-
-  claim if not old @in_event { @calm_rows == 0 }
-
-  // The background is frozen in every row of an event, from its first.
-  claim if @in_event {
-    every at, sensor in old @sensors { @sensors[at].background == sensor.background }
-  }
+  claim @rules == old @rules
+  claim @has_judged_each_sensor(old self, row)
+  claim @has_followed_votes(old self)
+  claim @has_learned_unless_frozen(old self)
+  claim @is_not_started_alone(old self, row)
+  claim @is_not_hiding_tremor(old self)
 
   @sensors.grow_to(row.samples.size, Sensor())
   for at, edit sensor in @sensors {
@@ -74,6 +51,84 @@ pub fn Detector.observe(edit self, row: Row) {
   }
 }
 
+// Returns the sensors that are voting, counted from 1.
+pub fn Detector.voters(self) -> List<Int> {
+  var numbers = List<Int>()
+  for at, sensor in @sensors {
+    if sensor.is_voting() { numbers.push(at + 1) }
+  }
+
+  numbers
+}
+
+// The rest of this file is for the claims, which Filter.push makes too. `before` is the detector as
+// it was before the row.
+
+// Each sensor has measured its own sample in this row, and voted on that.
+pub spec fn Detector.has_judged_each_sensor(self, before: Detector, row: Row) -> Bool {
+  @sensors.size == row.samples.size and every at, sensor in @sensors {
+    sensor.has_measured(
+      before.sensor(at),
+      row.time,
+      row.samples[at],
+      before.in_event,
+      @rules.tuning,
+    )
+      and sensor.has_voted(
+        before.sensor(at),
+        row.time,
+        row.samples[at],
+        before.in_event,
+        @rules.tuning,
+      )
+  }
+}
+
+// An event starts exactly when enough sensors agree. It goes on while enough of them shake, and
+// then for `tail` calm rows.
+pub spec fn Detector.has_followed_votes(self, before: Detector) -> Bool {
+  if not before.in_event {
+    @in_event == (votes(@sensors) >= @rules.agree) and @calm_rows == 0
+  } else if holds_event(@sensors, @rules.agree) {
+    @in_event and @calm_rows == 0
+  } else if before.calm_rows < @rules.tail {
+    @in_event and @calm_rows == before.calm_rows + 1
+  } else {
+    not @in_event
+  }
+}
+
+// The backgrounds are frozen in every row of an event, from its first, and learn from every other.
+pub spec fn Detector.has_learned_unless_frozen(self, before: Detector) -> Bool {
+  every at, sensor in @sensors {
+    if @in_event {
+      sensor.background == before.sensor(at).background
+        and sensor.learned == before.sensor(at).learned
+    } else {
+      sensor.has_learned(before.sensor(at), @rules.tuning)
+    }
+  }
+}
+
+// One sensor alone can't start an event: two that gave a sample are each above their background.
+pub spec fn Detector.is_not_started_alone(self, before: Detector, row: Row) -> Bool {
+  if before.in_event or not @in_event or @rules.agree == 1 { return true }
+  any one in 0..@sensors.size {
+    any other in 0..one { is_lively(self, row, one) and is_lively(self, row, other) }
+  }
+}
+
+// However long an event has lasted, it doesn't wind down while enough sensors keep up their
+// shaking.
+pub spec fn Detector.is_not_hiding_tremor(self, before: Detector) -> Bool {
+  sustained = range_list(0, @sensors.size)
+    .count(at => before.sensor(at).is_sustained_by(@sensor(at).shaking, @rules.tuning))
+  not before.in_event or sustained < @rules.agree or @in_event and @calm_rows == 0
+}
+
+// A sensor is new until its first row.
+spec fn Detector.sensor(self, at: Int) -> Sensor { @sensors.get(at) else Sensor() }
+
 spec fn votes(all: [Sensor]) -> Int { all.count(sensor => sensor.is_voting()) }
 
 // Enough sensors vote, or else every one that still gives samples does.
@@ -86,14 +141,4 @@ spec fn is_lively(detector: Detector, row: Row, at: Int) -> Bool {
   0 <= at < detector.sensors.size
     and row.samples.get(at) is some(some(_))
     and detector.sensors[at].recent > detector.sensors[at].background
-}
-
-// Returns the sensors that are voting, counted from 1.
-pub fn Detector.voters(self) -> List<Int> {
-  var numbers = List<Int>()
-  for at, sensor in @sensors {
-    if sensor.is_voting() { numbers.push(at + 1) }
-  }
-
-  numbers
 }

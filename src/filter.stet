@@ -15,6 +15,7 @@ pub type Filter {
 
 pub fn Filter.new(rules: Rules, lead: Count, rows_per_summary: Positive) -> Filter {
   claim result.held() == [] and result.previous is none
+  claim result.detector == Detector(rules) and result.lead == lead
 
   Filter { detector: Detector(rules), packer: Packer(rows_per_summary), lead }
 }
@@ -32,6 +33,14 @@ pub fn Filter.push(edit self, row: Row) -> List<Record> {
   claim facts(result) + @held()
     == (old self).held() + entry_facts(Entry { after: break_between(old @previous, row.time), row })
   claim @previous == row.time
+
+  // The detector sees this row, once, and keeps all of its rules.
+  claim @detector.rules == old @detector.rules
+  claim @detector.has_judged_each_sensor(old @detector, row)
+  claim @detector.has_followed_votes(old @detector)
+  claim @detector.has_learned_unless_frozen(old @detector)
+  claim @detector.is_not_started_alone(old @detector, row)
+  claim @detector.is_not_hiding_tremor(old @detector)
 
   // A row in an event is copied at once, after all of its lead-up. No other row is copied.
   claim copied(result)
@@ -86,11 +95,11 @@ fn summarize_oldest(edit packer: Packer, edit entries: Deque<Entry>) -> List<Rec
 
 // Returns all that's still held, for when the input ends.
 pub fn Filter.finish(take self) -> List<Record> {
-  claim facts(result) == (old self).held()
+  claim facts(result) == (old self).held() and copied(result) == []
 
   var ready = List<Record>()
   while not @lead_up.is_empty() {
-    invariant facts(ready) + @held() == (old self).held()
+    invariant facts(ready) + @held() == (old self).held() and copied(ready) == []
 
     ready.append(summarize_oldest(edit @packer, edit @lead_up))
   }
