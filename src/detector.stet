@@ -53,6 +53,9 @@ pub fn Detector.observe(edit self, row: Row) {
 
 // Returns the sensors that are voting, counted from 1.
 pub fn Detector.voters(self) -> List<Int> {
+  claim result
+    == range_list(0, @sensors.size).filter(at => @sensors[at].is_voting()).map(at => at + 1)
+
   var numbers = List<Int>()
   for at, sensor in @sensors {
     if sensor.is_voting() { numbers.push(at + 1) }

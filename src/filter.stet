@@ -1,7 +1,7 @@
 // The whole filter, from rows to records. It uses no ports.
 import ./detector { Detector, Rules }
 import ./packing { Entry, Packer, entry_facts }
-import ./records { Fact, Record, break_between, copied, facts }
+import ./records { Fact, Record, alerts, break_between, copied, facts }
 import ./rows { Count, Positive, Row, Time }
 
 pub type Filter {
@@ -46,6 +46,13 @@ pub fn Filter.push(edit self, row: Row) -> List<Record> {
   claim copied(result)
     == if @detector.in_event { rows_of((old @lead_up).into_list()) + [row] } else { [] }
 
+  // An alert is sent when an event starts or ends, and at no other time.
+  claim alerts(result) == match (old @detector.in_event, @detector.in_event) {
+    (false, true) => [Record.event(row.time, @detector.voters())]
+    (true, false) => [Record.settled(row.time)]
+    else => []
+  }
+
   // A quiet row isn't summarized until `lead` more have come.
   claim @lead == old @lead
   claim @lead_up.size == if @detector.in_event { 0 } else { min(old @lead_up.size + 1, @lead) }
@@ -76,7 +83,7 @@ pub fn Filter.push(edit self, row: Row) -> List<Record> {
 
 fn copy_all(edit packer: Packer, entries: [Entry]) -> List<Record> {
   claim facts(result) + packer.held() == (old packer).held() + entries_facts(entries)
-  claim copied(result) == rows_of(entries)
+  claim copied(result) == rows_of(entries) and alerts(result) == []
 
   var ready = List<Record>()
   for entry in entries { ready.append(packer.pass(entry)) }
@@ -87,7 +94,7 @@ fn summarize_oldest(edit packer: Packer, edit entries: Deque<Entry>) -> List<Rec
   require entries.size > 0
   claim facts(result) + packer.held() + entries_facts(entries.into_list())
     == (old packer).held() + entries_facts((old entries).into_list())
-  claim copied(result) == [] and entries.size == old entries.size - 1
+  claim copied(result) == [] and alerts(result) == [] and entries.size == old entries.size - 1
 
   oldest = entries.pop_front() else panic("there's at least one")
   packer.summarize(oldest)
@@ -95,11 +102,13 @@ fn summarize_oldest(edit packer: Packer, edit entries: Deque<Entry>) -> List<Rec
 
 // Returns all that's still held, for when the input ends.
 pub fn Filter.finish(take self) -> List<Record> {
-  claim facts(result) == (old self).held() and copied(result) == []
+  claim facts(result) == (old self).held() and copied(result) == [] and alerts(result) == []
 
   var ready = List<Record>()
   while not @lead_up.is_empty() {
-    invariant facts(ready) + @held() == (old self).held() and copied(ready) == []
+    invariant facts(ready) + @held() == (old self).held()
+      and copied(ready) == []
+      and alerts(ready) == []
 
     ready.append(summarize_oldest(edit @packer, edit @lead_up))
   }

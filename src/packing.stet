@@ -1,5 +1,5 @@
 // Turns rows whose fate has been decided into records, keeping them in order.
-import ./records { Break, Fact, Record, copied, facts, row_facts }
+import ./records { Break, Fact, Record, alerts, copied, facts, row_facts }
 import ./rows { Positive, Row }
 import ./summaries { Summary }
 
@@ -33,7 +33,7 @@ pub spec fn Packer.held(self) -> [Fact] {
 // Ends the open summary, if there is one.
 pub fn Packer.close(edit self) -> List<Record> {
   claim facts(result) == (old self).held() and @held() == []
-  claim copied(result) == []
+  claim copied(result) == [] and alerts(result) == []
 
   if @open.take() is some(summary) { [:quiet(summary)] } else { [] }
 }
@@ -41,7 +41,7 @@ pub fn Packer.close(edit self) -> List<Record> {
 // Sends the row at full detail.
 pub fn Packer.pass(edit self, entry: Entry) -> List<Record> {
   claim facts(result) == (old self).held() + entry_facts(entry) and @held() == []
-  claim copied(result) == [entry.row]
+  claim copied(result) == [entry.row] and alerts(result) == []
 
   var ready = @close()
   if entry.after is some(place) { ready.push(:broken(place)) }
@@ -52,7 +52,7 @@ pub fn Packer.pass(edit self, entry: Entry) -> List<Record> {
 // Counts the row in a summary.
 pub fn Packer.summarize(edit self, entry: Entry) -> List<Record> {
   claim facts(result) + @held() == (old self).held() + entry_facts(entry)
-  claim copied(result) == []
+  claim copied(result) == [] and alerts(result) == []
 
   var ready = List<Record>()
   if entry.after is none and edit @open is some(summary) and summary.is_followed_by(entry.row) {

@@ -52,6 +52,11 @@ pub spec fn copied(records: [Record]) -> [Row] {
   records.flat_map(record => if record is :row(row) { [row] } else { [] })
 }
 
+// The records that say that an event has started or ended.
+pub spec fn alerts(records: [Record]) -> [Record] {
+  records.filter(record => record is :event(_, _) | :settled(_))
+}
+
 pub fn Record.line(self) -> Text {
   match self {
     :row(row) => row.line()
