@@ -58,12 +58,30 @@ pub spec fn alerts(records: [Record]) -> [Record] {
 }
 
 pub fn Record.line(self) -> Text {
+  claim result.bytes == @written()
+
   match self {
     :row(row) => row.line()
     :quiet(summary) => summary.line()
     :broken(:gap(first, last)) => "gap {first} {last}"
     :broken(:rewind(from, to)) => "rewind {from} {to}"
-    :event(time, sensors) => "event {time} sensors {sensors.map(number => "{number}").join(" ")}"
+    :event(time, sensors) => {
+      var line = "event {time} sensors"
+      for number in sensors { line.add(" {number}") }
+      line
+    }
     :settled(time) => "settled {time}"
+  }
+}
+
+pub spec fn Record.written(self) -> [u8] {
+  match self {
+    :row(row) => row.written()
+    :quiet(summary) => summary.written()
+    :broken(:gap(first, last)) => "gap {first} {last}".bytes
+    :broken(:rewind(from, to)) => "rewind {from} {to}".bytes
+    :event(time, sensors) =>
+      "event {time} sensors".bytes + sensors.flat_map(number => " {number}".bytes)
+    :settled(time) => "settled {time}".bytes
   }
 }

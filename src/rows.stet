@@ -1,4 +1,5 @@
 // The rows of a recording, and their form as lines of text.
+part proofs/rows
 
 // A sample number. It goes up by one with each row of an unbroken recording.
 pub type Time = Int where it >= 0
@@ -18,7 +19,12 @@ pub table Damage | message: LogLine {
 
 // Reads a line such as "1200 15 -3 -". Returns none for a blank line or a comment.
 pub fn parse(line: [u8], sensors: Int) -> Row? {
-  claim if succeeds and result is some(row) { row.samples.size == sensors }
+  claim if succeeds and result is some(row) { row.samples.size == sensors and spells(line, row) }
+
+  // No line that spells a row for these sensors is skipped.
+  claim every row: Row {
+    if spells(line, row) and row.samples.size == sensors { succeeds and result == row }
+  }
 
   var words = line.words()
   first = try words.next()
@@ -26,23 +32,70 @@ pub fn parse(line: [u8], sensors: Int) -> Row? {
   time = Time.of(first.to_int() else fail Damage.bad_time) else fail Damage.bad_time
 
   var samples = List<Int?>()
-  while words.next() is some(word) { samples.push(parse_sample(word)) }
+  while words.next() is some(word) {
+    invariant samples.size < line.word_list().size
+    invariant words.remaining() == line.word_list()[samples.size + 1..]
+    invariant every at, sample in samples { spells_sample(line.word_list()[at + 1], sample) }
+
+    samples.push(parse_sample(word))
+  }
+
   if samples.size < sensors { fail Damage.too_few }
   if samples.size > sensors { fail Damage.too_many }
   Row { time, samples }
 }
 
 fn parse_sample(word: [u8]) -> Int? {
+  claim if succeeds { spells_sample(word, result) }
+  claim every sample: Int? {
+    if spells_sample(word, sample) { succeeds and result == sample }
+  }
+
   if word == "-".bytes { return none }
   some(word.to_int() else fail Damage.bad_sample)
 }
 
 // Returns the line that `parse` reads back as this row, without a line ending.
 pub fn Row.line(self) -> Text {
+  claim result.bytes == @written()
+
   var line = "{@time}"
   for sample in @samples {
     line.add(if sample is some(value) { " {value}" } else { " -" })
   }
 
   line
+}
+
+pub spec fn Row.written(self) -> [u8] { signed_decimal(@time) + written_samples(@samples) }
+
+spec fn written_samples(samples: [Int?]) -> [u8] {
+  samples.flat_map(sample => " ".bytes + written_sample(sample))
+}
+
+spec fn written_sample(sample: Int?) -> [u8] {
+  if sample is some(value) { signed_decimal(value) } else { "-".bytes }
+}
+
+// The line's words are the row's time, and then its samples.
+pub spec fn spells(line: [u8], row: Row) -> Bool {
+  words = line.word_list()
+  words.size == row.samples.size + 1
+    and parsed_int(words[0]) == row.time
+    and every at, sample in row.samples { spells_sample(words[at + 1], sample) }
+}
+
+spec fn spells_sample(word: [u8], sample: Int?) -> Bool {
+  if sample is some(value) { parsed_int(word) == value } else { word == "-".bytes }
+}
+
+// A copy is exact: it spells the row, so `parse` reads the same row back from it.
+pub proof fn copy_is_exact(row: Row) {
+  claim spells(row.written(), row)
+
+  row_splits(row)
+  sample_is_word(row.time)
+  prove every sample in row.samples { spells_sample(written_sample(sample), sample) } by {
+    sample_is_word(sample)
+  }
 }

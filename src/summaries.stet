@@ -59,10 +59,21 @@ fn widened(range: Range?, sample: Int?) -> Range? {
 
 // Returns a line such as "quiet 0 99 -3..4/100 -2..5/97 -".
 pub fn Summary.line(self) -> Text {
+  claim result.bytes == @written()
+
   var line = "quiet {@first} {@last}"
   for range in @ranges {
     line.add(if range is some(known) { " {known.min}..{known.max}/{known.count}" } else { " -" })
   }
 
   line
+}
+
+pub spec fn Summary.written(self) -> [u8] {
+  "quiet {@first} {@last}".bytes + @ranges.flat_map(range => written_range(range))
+}
+
+spec fn written_range(range: Range?) -> [u8] {
+  some(Range { min, max, count }) = range else return " -".bytes
+  " {min}..{max}/{count}".bytes
 }
