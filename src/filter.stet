@@ -5,11 +5,11 @@ import ./records { Fact, Record, alerts, break_between, copied, facts }
 import ./rows { Count, Positive, Row, Time }
 
 pub type Filter {
-  detector: Detector,
+  pub readonly detector: Detector,
   packer: Packer,
-  lead: Count,
-  lead_up: Deque<Entry> = Deque(),  // the latest quiet rows, which an event would release
-  previous: Time? = none,           // the time of the latest row
+  pub readonly lead: Count,
+  lead_up: Deque<Entry> = Deque(),      // the latest quiet rows, which an event would release
+  pub readonly previous: Time? = none,  // the time of the latest row
 }
   claim @lead_up.size <= @lead
 
@@ -21,7 +21,7 @@ pub fn Filter.new(rules: Rules, lead: Count, rows_per_summary: Positive) -> Filt
 }
 
 // What has been taken in, and isn't in any record yet.
-spec fn Filter.held(self) -> [Fact] { @packer.held() + entries_facts(@lead_up.into_list()) }
+pub spec fn Filter.held(self) -> [Fact] { @packer.held() + entries_facts(@lead_up.into_list()) }
 
 spec fn entries_facts(entries: [Entry]) -> [Fact] { entries.flat_map(entry => entry_facts(entry)) }
 

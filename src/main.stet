@@ -5,8 +5,9 @@ import sockets
 import tasks
 import ./detector { Rules }
 import ./filter { Filter }
-import ./records { Record }
-import ./rows { Count, Positive }
+import ./packing { last_time, recording }
+import ./records { Record, facts, written }
+import ./rows { Count, Positive, Row }
 import ./sensors { Ratio, Tuning }
 
 const program: Literal = "keep-the-shaking"
@@ -51,6 +52,8 @@ table Outcome   | exit_code: u8 {
 type WriteFailed { error: io.Error }
 
 fn send(ready: [Record]) {
+  claim if succeeds { io.printed() == written(ready) }
+
   if ready.is_empty() { return }
   var text = ""
   for record in ready { text.add("{record.line()}\n") }
@@ -60,10 +63,26 @@ fn send(ready: [Record]) {
 }
 
 // A damaged line is reported and skipped, since nobody is at the post to restart the filter.
-fn feed(edit filter: Filter, options: Options) -> Outcome {
+// If a read fails, `ready` has any records that are still to be sent.
+fn feed(edit filter: Filter, edit ready: List<Record>, options: Options) -> Outcome {
+  proved require ready == [] and filter.held() == [] and filter.previous is none
+  claim if succeeds or fails io.Error(_) {
+    io.printed() is some(out) and out + written(ready) == written(records_made())
+  }
+
+  claim rows.parse.calls.size == lines_read()
+  claim facts(records_made()) + filter.held() == recording(rows_read())
+
   var reader = io.reader_or_stdin(options.file?.path())
-  var outcome = Outcome.complete, line_number = 0, ready = List<Record>()
+  var outcome = Outcome.complete, line_number = 0
   while reader.read_line() is some(line) {
+    invariant io.printed() is some(out) and out + written(ready) == written(records_made())
+    invariant facts(records_made()) + filter.held() == recording(rows_read())
+    invariant rows.parse.calls.size == lines_read()
+    invariant filter.previous == last_time(rows_read())
+
+    spec earlier = rows_read()
+    spec made = records_made()
     line_number += 1
     parsed = rows.parse(line, options.sensors) catch damage {
       Log.line("{program}: skipped line {line_number}: {damage.message}")
@@ -71,9 +90,24 @@ fn feed(edit filter: Filter, options: Options) -> Outcome {
       none
     }
 
-    if parsed is some(row) { ready.append(filter.push(row)) }
+    if parsed is some(row) {
+      prove rows_read() == earlier + [row]
+      proof packing.recording_grows(earlier, row)
+      decided = filter.push(row)
+      prove records_made() == made + decided
+      prove written(made + decided) == written(made) + written(decided)
+      prove written(ready + decided) == written(ready) + written(decided)
+      prove facts(made + decided) == facts(made) + facts(decided)
+      ready.append(decided)
+    } else {
+      prove rows_read() == earlier
+      prove records_made() == made
+    }
 
-    // The next read may wait or fail, and what's ready mustn't depend on it.
+    prove facts(records_made()) + filter.held() == recording(rows_read())
+    prove io.printed() is some(out) and out + written(ready) == written(records_made())
+
+    // The next read may wait, and what's ready mustn't wait with it.
     if not reader.buffered().has('\n') { send(replace(edit ready, [])) }
   }
 
@@ -82,8 +116,32 @@ fn feed(edit filter: Filter, options: Options) -> Outcome {
 
 // However the input ends, all that the filter holds is sent.
 fn run(options: Options) -> Outcome {
-  var filter = options.filter()
-  outcome = feed(edit filter, options) catch io.Error(error) {
+  // Each line that's read is parsed once, and the reading goes on until the input ends or fails.
+  claim rows.parse.calls.size == lines_read()
+  claim before rows.parse(line, sensors) {
+    sensors == options.sensors
+      and rows.parse.calls.size == lines_read() - 1
+      and last io.Reader.read_line returned some(read)
+      and read == line
+  }
+
+  claim if succeeds {
+    last io.Reader.read_line returned none
+      or io.Reader.read_line failed _
+      or io.reader_or_stdin failed _
+  }
+
+  // Unless a write fails, the output is the filter's records, and they account for every row.
+  claim if succeeds {
+    io.printed() == written(records_made()) and facts(records_made()) == recording(rows_read())
+  }
+
+  // One filter, set up as the options say, takes them all.
+  claim Filter.new.calls.size == 1
+  claim before Filter.new(rules, lead, summary) { options.are_followed_by(rules, lead, summary) }
+
+  var filter = options.filter(), ready = List<Record>()
+  outcome = feed(edit filter, edit ready, options) catch io.Error(error) {
     if error.reason is :canceled {
       Outcome.stopped
     } else {
@@ -92,11 +150,24 @@ fn run(options: Options) -> Outcome {
     }
   }
 
-  send(filter.finish())
+  spec made = records_made()
+  spec sent = io.printed() else []
+  prove io.printed() == sent and sent + written(ready) == written(made)
+  send(ready)
+  prove io.printed() == sent + written(ready)
+  prove io.printed() == written(made)
+  rest = filter.finish()
+  send(rest)
+  prove io.printed() == written(made) + written(rest)
+  prove records_made() == made + rest
   outcome
 }
 
 fn main() -> u8 {
+  claim before run(given) {
+    any cli.read<Options>(_, _, _, _, _) returned options { identical(given, options) }
+  }
+
   options = cli.read<Options>(program) catch e { return cli.report(e) }
   (outcome, received) = sockets.until_signal([:int, :term, :hup], stop_grace, () => {
     run(options) catch failure {
@@ -107,4 +178,32 @@ fn main() -> u8 {
 
   if received is some(signal) { Signals.exit_with_signal(signal) }
   outcome.exit_code
+}
+
+// What the claims say has happened so far.
+
+spec fn lines_read() -> Int {
+  io.Reader.read_line.calls.count(call => call.result is some(some(_)))
+}
+
+spec fn rows_read() -> [Row] {
+  rows.parse.calls.flat_map(call => if call.result is some(some(row)) { [row] } else { [] })
+}
+
+spec fn records_made() -> [Record] {
+  Filter.push.calls.flat_map(call => call.result else [])
+    + Filter.finish.calls.flat_map(call => call.result else [])
+}
+
+spec fn Options.are_followed_by(self, rules: Rules, lead: Int, summary: Int) -> Bool {
+  Tuning { short, long, on, off, floor } = rules.tuning
+  short == @short
+    and long == @long
+    and on == @on
+    and off == @off
+    and floor == @floor
+    and rules.agree == @agree
+    and rules.tail == @tail
+    and lead == @lead
+    and summary == @summary
 }

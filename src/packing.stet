@@ -1,6 +1,6 @@
 // Turns rows whose fate has been decided into records, keeping them in order.
-import ./records { Break, Fact, Record, alerts, copied, facts, row_facts }
-import ./rows { Positive, Row }
+import ./records { Break, Fact, Record, alerts, break_between, copied, facts, row_facts }
+import ./rows { Positive, Row, Time }
 import ./summaries { Summary }
 
 // A row, and the break that came just before it.
@@ -12,6 +12,24 @@ pub spec fn entry_facts(entry: Entry) -> [Fact] {
   } else {
     [Fact.row(entry.row)]
   }
+}
+
+// The facts of a whole recording: every row, and every break between two of them.
+pub spec fn recording(all: [Row]) -> [Fact] {
+  row = all.last() else return []
+  earlier = all[..all.size - 1]
+  recording(earlier)
+    + entry_facts(Entry { after: break_between(last_time(earlier), row.time), row })
+}
+
+pub spec fn last_time(all: [Row]) -> Time? {
+  if all.last() is some(row) { row.time } else { none }
+}
+
+pub proof fn recording_grows(earlier: [Row], row: Row) {
+  claim recording(earlier + [row])
+    == recording(earlier)
+      + entry_facts(Entry { after: break_between(last_time(earlier), row.time), row })
 }
 
 pub type Packer {

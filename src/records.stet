@@ -74,7 +74,12 @@ pub fn Record.line(self) -> Text {
   }
 }
 
-pub spec fn Record.written(self) -> [u8] {
+// The output for these records, with a line for each.
+pub spec fn written(records: [Record]) -> [u8] {
+  records.flat_map(record => record.written() + "\n".bytes)
+}
+
+spec fn Record.written(self) -> [u8] {
   match self {
     :row(row) => row.written()
     :quiet(summary) => summary.written()
