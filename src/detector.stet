@@ -39,10 +39,16 @@ pub fn Detector.observe(edit self, row: Row) {
   voting = @sensors.count(sensor => sensor.is_voting())
   reporting = @sensors.count(sensor => sensor.shaking is not none)
 
+  // A sustained sensor always votes.
+  prove if old @in_event { voting >= sustained(@sensors, old self) }
+
   // If a quake silences some of the sensors, those that are left are enough to go on with.
   needed = if @in_event { reporting.clamp(1, @rules.agree) } else { @rules.agree }
   if voting >= needed {
     (@in_event, @calm_rows) = (true, 0)
+
+    // Two votes come from two different sensors, and each of those is lively.
+    prove @is_not_started_alone(old self, row) by { two_votes_need_two(self, row) }
   } else if @in_event and @calm_rows < @rules.tail {
     @calm_rows += 1
   } else {
@@ -124,9 +130,12 @@ pub spec fn Detector.is_not_started_alone(self, before: Detector, row: Row) -> B
 // However long an event has lasted, it doesn't wind down while enough sensors keep up their
 // shaking.
 pub spec fn Detector.is_not_hiding_tremor(self, before: Detector) -> Bool {
-  sustained = range_list(0, @sensors.size)
-    .count(at => before.sensor(at).is_sustained_by(@sensor(at).shaking, @rules.tuning))
-  not before.in_event or sustained < @rules.agree or @in_event and @calm_rows == 0
+  not before.in_event or sustained(@sensors, before) < @rules.agree or @in_event and @calm_rows == 0
+}
+
+spec fn sustained(all: [Sensor], before: Detector) -> Int {
+  range_list(0, all.size)
+    .count(at => before.sensor(at).is_sustained_by(all.get(at)?.shaking, before.rules.tuning))
 }
 
 // A sensor is new until its first row.
@@ -144,4 +153,18 @@ spec fn is_lively(detector: Detector, row: Row, at: Int) -> Bool {
   0 <= at < detector.sensors.size
     and row.samples.get(at) is some(some(_))
     and detector.sensors[at].recent > detector.sensors[at].background
+}
+
+proof fn two_votes_need_two(detector: Detector, row: Row) {
+  require every at, sensor in detector.sensors {
+    if sensor.is_voting() { is_lively(detector, row, at) }
+  }
+
+  claim if votes(detector.sensors) >= 2 {
+    any one in 0..detector.sensors.size {
+      any other in 0..one {
+        is_lively(detector, row, one) and is_lively(detector, row, other)
+      }
+    }
+  }
 }

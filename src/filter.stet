@@ -29,6 +29,8 @@ spec fn rows_of(entries: [Entry]) -> [Row] { entries.map(entry => entry.row) }
 
 // Takes the next row, and returns the records that are now ready to send.
 pub fn Filter.push(edit self, row: Row) -> List<Record> {
+  require row.samples.size >= @detector.sensors.size
+
   // Nothing is lost, repeated or reordered, and each break in the recording is stated in its place.
   claim facts(result) + @held()
     == (old self).held() + entry_facts(Entry { after: break_between(old @previous, row.time), row })

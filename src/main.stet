@@ -1,4 +1,7 @@
 // The command: reads rows from a file or standard input, and writes each result as it's ready.
+// A panic would lose the rows that the filter holds.
+must only panic explicitly
+
 import cli
 import io
 import sockets
@@ -66,6 +69,7 @@ fn send(ready: [Record]) {
 // If a read fails, `ready` has any records that are still to be sent.
 fn feed(edit filter: Filter, edit ready: List<Record>, options: Options) -> Outcome {
   proved require ready == [] and filter.held() == [] and filter.previous is none
+  proved require filter.detector.sensors == []
   claim if succeeds or fails io.Error(_) {
     io.printed() is some(out) and out + written(ready) == written(records_made())
   }
@@ -79,6 +83,7 @@ fn feed(edit filter: Filter, edit ready: List<Record>, options: Options) -> Outc
     invariant io.printed() is some(out) and out + written(ready) == written(records_made())
     invariant facts(records_made()) + filter.held() == recording(rows_read())
     invariant rows.parse.calls.size == lines_read()
+    invariant filter.detector.sensors.size <= options.sensors
     invariant filter.previous == last_time(rows_read())
 
     spec earlier = rows_read()

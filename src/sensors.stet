@@ -29,7 +29,11 @@ pub type Sensor {
   pub readonly is_raised: Bool = false,
 }
 
-pub fn Sensor.new() -> Sensor { Sensor {} }
+pub fn Sensor.new() -> Sensor {
+  claim result.heard is none and not result.is_raised and result.learned == 0
+
+  Sensor {}
+}
 
 // A raised sensor doesn't vote in a row that it has no sample in.
 pub fn Sensor.is_voting(self) -> Bool { @is_raised and @shaking is not none }
@@ -74,13 +78,14 @@ pub fn Sensor.learn(edit self, tuning: Tuning) {
   claim self == Sensor { ..old self, background: @background, learned: @learned }
 
   shaking = @shaking else return
-  @learned = min(@learned + 1, tuning.long)
+  @learned = min(@learned, tuning.long - 1) + 1
   @background = moved_toward(@background, shaking, @learned)
 }
 
 // One step of an exponential moving average.
-fn moved_toward(average: i128, value: i128, window: Int) -> i128 {
-  claim if window >= 1 { is_average(result, average, value, window) }
+fn moved_toward(average: i128, value: i128, window: Positive) -> i128 {
+  require -(1 << 96) <= average <= 1 << 96, -(1 << 96) <= value <= 1 << 96
+  claim is_average(result, average, value, window)
 
   average + (value - average) / window
 }

@@ -54,7 +54,8 @@ pub fn Summary.add(edit self, row: Row) {
 fn widened(range: Range?, sample: Int?) -> Range? {
   value = sample else return range
   known = range else return Range { min: value, max: value, count: 1 }
-  Range { min: min(known.min, value), max: max(known.max, value), count: known.count + 1 }
+  count = known.count.checked_add(1) else panic("no run lasts for 2^63 rows")
+  Range { min: min(known.min, value), max: max(known.max, value), count }
 }
 
 // Returns a line such as "quiet 0 99 -3..4/100 -2..5/97 -".
