@@ -76,20 +76,9 @@ pub fn Detector.voters(self) -> List<Int> {
 // Each sensor has measured its own sample in this row, and voted on that.
 pub spec fn Detector.has_judged_each_sensor(self, before: Detector, row: Row) -> Bool {
   @sensors.size == row.samples.size and every at, sensor in @sensors {
-    sensor.has_measured(
-      before.sensor(at),
-      row.time,
-      row.samples[at],
-      before.in_event,
-      @rules.tuning,
-    )
-      and sensor.has_voted(
-        before.sensor(at),
-        row.time,
-        row.samples[at],
-        before.in_event,
-        @rules.tuning,
-      )
+    (earlier, sample) = (before.sensor(at), row.samples[at])
+    sensor.has_measured(earlier, row.time, sample, before.in_event, @rules.tuning)
+      and sensor.has_voted(earlier, row.time, sample, before.in_event, @rules.tuning)
   }
 }
 

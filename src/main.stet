@@ -100,15 +100,12 @@ fn feed(edit filter: Filter, edit ready: List<Record>, options: Options) -> Outc
       proof packing.recording_grows(earlier, row)
       decided = filter.push(row)
       prove records_made() == made + decided
-      prove written(made + decided) == written(made) + written(decided)
-      prove written(ready + decided) == written(ready) + written(decided)
-      prove facts(made + decided) == facts(made) + facts(decided)
       ready.append(decided)
     } else {
-      prove rows_read() == earlier
-      prove records_made() == made
+      prove rows_read() == earlier and records_made() == made
     }
 
+    // Both accounts balance here too, in case the write fails.
     prove facts(records_made()) + filter.held() == recording(rows_read())
     prove io.printed() is some(out) and out + written(ready) == written(records_made())
 
@@ -155,6 +152,7 @@ fn run(options: Options) -> Outcome {
     }
   }
 
+  // The proof is slow without these steps, which follow the output through each of the two writes.
   spec made = records_made()
   spec sent = io.printed() else []
   prove io.printed() == sent and sent + written(ready) == written(made)

@@ -1,5 +1,4 @@
 // The rows of a recording, and their form as lines of text.
-part proofs/rows
 
 // A sample number. It goes up by one with each row of an unbroken recording.
 pub type Time = Int where it >= 0
@@ -33,9 +32,7 @@ pub fn parse(line: [u8], sensors: Int) -> Row? {
 
   var samples = List<Int?>()
   while words.next() is some(word) {
-    invariant samples.size < line.word_list().size
     invariant words.remaining() == line.word_list()[samples.size + 1..]
-    invariant every at, sample in samples { spells_sample(line.word_list()[at + 1], sample) }
 
     samples.push(parse_sample(word))
   }
@@ -94,8 +91,23 @@ pub proof fn copy_is_exact(row: Row) {
   claim spells(row.written(), row)
 
   row_splits(row)
-  sample_is_word(row.time)
-  prove every sample in row.samples { spells_sample(written_sample(sample), sample) } by {
-    sample_is_word(sample)
+}
+
+// A written row splits back into the words that it was made from.
+proof fn row_splits(row: Row) {
+  claim row.written().word_list()
+    == [signed_decimal(row.time)] + row.samples.map(sample => written_sample(sample))
+
+  samples_split(row.samples)
+}
+
+proof fn samples_split(samples: [Int?]) {
+  decreases samples.size
+  claim written_samples(samples).word_list() == samples.map(sample => written_sample(sample))
+  claim written_samples(samples).size == 0 or written_samples(samples)[0] == ' '
+
+  if samples.size > 0 {
+    samples_split(samples[1..])
+    prove samples == [samples[0]] + samples[1..]
   }
 }
