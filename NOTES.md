@@ -35,4 +35,5 @@
   afresh. Outside an event, so does its recent level. Its background is always kept.
 - Outside an event the background goes on learning, even for a sensor that's raised alone.
 - Nothing is saved between runs. After a restart, the first `--long` rows can't start an event.
+- While the link takes nothing, the filter stops reading and waits, for as long as it takes.
 - After a signal to stop, the link gets 30 seconds to take what's held. A power cut loses it.

@@ -28,6 +28,15 @@ test "a damaged line is reported, and the rest goes on" with scenarios {
   })
 }
 
+test "a damaged line's number counts blank lines and comments" with scenarios {
+  with_tool(() => {
+    expect run_command("--sensors 2", input: "# post 4\n\n0 1 2 3\n") == CommandResult {
+      exit_code: 1,
+      stderr: "keep-the-shaking: skipped line 3: there are more samples than sensors\n",
+    }
+  })
+}
+
 test "one time far in the future doesn't cost the rows after it" with scenarios {
   with_tool(() => {
     expect run_command("--sensors 1 --agree 1", input: "1 5\n9000 6\n3 7\n4 8\n").stdout.lines()
@@ -100,6 +109,16 @@ test "every option has the effect that it has in the model" with scenarios {
   expected = model.output(rows, settings).join("\n") + "\n"
   with_tool(() => {
     expect run_command(arguments(settings), input: input) == CommandResult { stdout: expected }
+    scenarios.write_file("long", input)
+    expect run_command("{arguments(settings)} long") == CommandResult { stdout: expected }
+  })
+}
+
+test "a summary can be longer than the default" with scenarios {
+  input = List.filled_by(2501, time => "{time} 1 2\n").join("")
+  with_tool(() => {
+    expect run_command("--sensors 2 --summary 2500", input: input).stdout.lines()
+      == ["quiet 0 2499 1..1/2500 2..2/2500", "quiet 2500 2500 1..1/1 2..2/1"]
   })
 }
 
@@ -220,6 +239,14 @@ SlowLink is Stdout {
 
 fn main_on_slow_link(delay: Duration) -> u8 {
   with Stdout = SlowLink { delay } { main() }
+}
+
+test "without a signal, a link that's down for a day loses nothing" with scenarios {
+  scenarios.run(() => main_on_slow_link(24h), autostart: false, () => {
+    process = start_command("--sensors 2", piped_input: "0 1 2\n1 3 4\n".bytes)
+    expect process.wait_for_exit(25h) == 0
+    expect process.stdout() == "quiet 0 1 1..3/2 2..4/2\n"
+  })
 }
 
 test "after a signal, the link gets 30 seconds and no more" with scenarios {

@@ -2,6 +2,8 @@ expect parse("7 15 -3 -", 3) == Row { time: 7, samples: [15, -3, none] }
 expect parse(" 7\t+15   007 ", 2) == Row { time: 7, samples: [15, 7] }
 expect parse("", 2) is none
 expect parse("  # station 4", 2) is none
+expect parse("#7 1 2", 2) is none
+expect parse("7 1 #2", 2) fails :bad_sample
 
 expect parse("-1 0", 1) fails :bad_time
 expect parse("1.5 0", 1) fails :bad_time
