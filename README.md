@@ -74,20 +74,41 @@ input, after a failed read, and on SIGINT, SIGTERM or SIGHUP, the rows still hel
 sent.
 
 ## What's proved, and what's tested
-Proved of the filter, for every row that it's given:
-- Each row is either copied exactly or counted in one summary, in order.
+Proved of the command, unless a write fails or the program is killed:
+- It reads until the input ends, a read fails or a signal stops it. A line that spells a row is
+  always read as that row, and no other line gives one.
+- However the reading ends, each row is either copied exactly or counted in one summary, in order.
+  Each gap or rewind is stated exactly, in its place. Nothing is left unsent.
 - A summary covers consecutive rows, and has each sensor's true minimum, maximum and count.
-- Each gap or rewind is stated exactly, in its place.
-- A row that the detector puts in an event is copied at once, after its lead-up. No other is copied.
+- The text that's written is exactly those lines, and a copied row reads back as the same row.
+- All the rows go through one filter, which is made with the options' values.
 
-Proved of the detector:
+Proved of that filter, for every row that it's given:
+- Each sensor is judged on its own sample. Its center and its recent and background levels are the
+  moving averages described above, to within a rounding of 2^-32 counts at each step.
+- A sensor that has its background rises at exactly `--on`, and then votes down to exactly `--off`,
+  in an event or outside one. Outside one, it has to rise afresh after a long silence.
 - An event starts exactly when enough sensors vote for it. If `--agree` is above 1, at least two
   sensors gave a sample in that row and have recent levels above their backgrounds.
 - An event goes on while enough sensors vote, and then for `--tail` rows.
-- No sensor's background changes during an event.
+- No sensor's background changes during an event. However long the event has lasted, it doesn't wind
+  down while `--agree` raised sensors keep shaking at `--off` times their backgrounds or more.
+- A row in an event is copied at once, after its lead-up of up to `--lead` rows. No other is copied.
+- There's one `event` line, naming the sensors that voted, when an event starts, and one `settled`
+  line when it ends.
 
-Only tested: reading and writing lines of text, the arithmetic of the levels, the `event` and `settled`
-lines, the length of summaries, signals, and that the command passes each row through the detector and
-the filter. The tests compare whole outputs with a plain model, and audit three hours of synthetic
-ground motion line by line. No real seismograms have been tried. Overflow and indexes are checked at
-run time where they aren't proved.
+No index, overflow or contract in this program's own code can fail, short of counting 2^63 lines.
+Two panics that no run should reach are checked at run time: a summary of 2^63 rows, and an empty
+lead-up where there has to be a row. Running out of memory isn't ruled out, and there's no limit on
+the length of a line.
+
+The proofs begin at the lines and options that Stet's library hands over, and end at the bytes that
+it's asked to write. These are only tested:
+- which input is opened, the options' defaults and limits, messages and exit codes
+- that a signal stops the reading, and that the link then gets 30 seconds
+- that output doesn't wait for more input, and that a slow link is waited for
+- the length of summaries, and where `event` and `settled` stand among the other lines
+
+The tests compare whole outputs of the filter and of the command with a plain model, and audit three
+hours of synthetic ground motion line by line. No real seismograms have been tried, so nothing shows
+that the default thresholds suit the post.
