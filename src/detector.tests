@@ -46,6 +46,10 @@ test "a sensor that stays noisy can't hold an event open" {
   expect events(["99999", "99000", "00000"]) == "EE..."
 }
 
+test "a noisy sensor can't hold an event open when a settled one misses a sample" {
+  expect events(["9999999999", "900 00 00 "], tail: 3) == "EEEE......"
+}
+
 test "the last sensor that reports can carry an event on" {
   expect events(["99990", "9    ", "9    "]) == "EEEE."
   expect events(["9    ", "9    "], tail: 1) == "EE..."
