@@ -1,3 +1,5 @@
+import ./model { Small }
+
 const tuning = Tuning { short: 1, long: 4, on: 4, off: 2, floor: 1 }
 
 // Each sensor is drawn as a text with a character for each row: a digit for how far its sample
@@ -48,6 +50,26 @@ test "a sensor that stays noisy can't hold an event open" {
 
 test "a noisy sensor can't hold an event open when a settled one misses a sample" {
   expect events(["9999999999", "900 00 00 "], tail: 3) == "EEEE......"
+}
+
+type Step = Int where 0 <= it <= 9
+
+// The first two sensors do anything. The third is calm, and misses up to `tail` samples at a time.
+test "a settled sensor's brief dropouts change no event" (
+  steps: List<(Step, Step?, Bool)>,
+  agree: Small,
+  tail: Small,
+) {
+  var first = "9", second = "9", steady = "0", patchy = "0"
+  for (one, other, is_missed) in steps {
+    first.add("{one}")
+    second.add(if other is some(step) { "{step}" } else { " " })
+    steady.add("0")
+    patchy.add(if is_missed and not patchy.ends_with(" ".repeat(tail)) { " " } else { "0" })
+  }
+
+  expect events([first, second, patchy], 1 + agree, tail)
+    == events([first, second, steady], 1 + agree, tail)
 }
 
 test "the last sensor that reports can carry an event on" {
