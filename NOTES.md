@@ -30,7 +30,8 @@
 - A gap is stated along with the row after it. While the input is stalled, nothing is sent.
 - A sensor doesn't vote in a row where it has no sample, and a missing sample never lowers the
   agreement that it takes to start an event.
-- During an event, if fewer than `--agree` sensors give samples, it goes on while all of them vote.
+- During an event, if fewer than `--agree` sensors are left, it goes on while all of them vote. A
+  sensor is left if it gave a sample in that row, or was settled at one no more than `--tail` ago.
 - When a sensor's time moves by more than `--short` between two of its samples, its center starts
   afresh. Outside an event, so does its recent level. Its background is always kept.
 - Outside an event the background goes on learning, even for a sensor that's raised alone.

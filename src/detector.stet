@@ -1,5 +1,5 @@
 // Decides from all the sensors together when an event starts and ends.
-import ./rows { Count, Positive, Row }
+import ./rows { Count, Positive, Row, Time }
 import ./sensors { Sensor, Tuning }
 
 pub data Rules {
@@ -26,7 +26,7 @@ pub fn Detector.observe(edit self, row: Row) {
   require row.samples.size >= @sensors.size
   claim @rules == old @rules
   claim @has_judged_each_sensor(old self, row)
-  claim @has_followed_votes(old self)
+  claim @has_followed_votes(old self, row)
   claim @has_learned_unless_frozen(old self)
   claim @is_not_started_alone(old self, row)
   claim @is_not_hiding_tremor(old self)
@@ -37,13 +37,17 @@ pub fn Detector.observe(edit self, row: Row) {
   }
 
   voting = @sensors.count(sensor => sensor.is_voting())
-  reporting = @sensors.count(sensor => sensor.shaking is not none)
+
+  // A settled sensor that misses a few samples is still there, or each one would restart the tail.
+  present = @sensors.count(sensor => {
+    sensor.shaking is not none or sensor.was_settled_within(@rules.tail, row.time)
+  })
 
   // A sustained sensor always votes.
   prove if old @in_event { voting >= sustained(@sensors, old self) }
 
   // If a quake silences some of the sensors, those that are left are enough to go on with.
-  needed = if @in_event { reporting.clamp(1, @rules.agree) } else { @rules.agree }
+  needed = if @in_event { present.clamp(1, @rules.agree) } else { @rules.agree }
   if voting >= needed {
     (@in_event, @calm_rows) = (true, 0)
 
@@ -84,10 +88,10 @@ pub spec fn Detector.has_judged_each_sensor(self, before: Detector, row: Row) ->
 
 // An event starts exactly when enough sensors agree. It goes on while enough of them shake, and
 // then for `tail` calm rows.
-pub spec fn Detector.has_followed_votes(self, before: Detector) -> Bool {
+pub spec fn Detector.has_followed_votes(self, before: Detector, row: Row) -> Bool {
   if not before.in_event {
     @in_event == (votes(@sensors) >= @rules.agree) and @calm_rows == 0
-  } else if holds_event(@sensors, @rules.agree) {
+  } else if holds_event(@sensors, @rules, row.time) {
     @in_event and @calm_rows == 0
   } else if before.calm_rows < @rules.tail {
     @in_event and @calm_rows == before.calm_rows + 1
@@ -132,10 +136,16 @@ spec fn Detector.sensor(self, at: Int) -> Sensor { @sensors.get(at) else Sensor(
 
 spec fn votes(all: [Sensor]) -> Int { all.count(sensor => sensor.is_voting()) }
 
-// Enough sensors vote, or else every one that still gives samples does.
-spec fn holds_event(all: [Sensor], agree: Int) -> Bool {
-  votes(all) >= agree
-    or votes(all) > 0 and votes(all) >= all.count(sensor => sensor.shaking is not none)
+// Enough sensors vote, or else every one that's left does.
+spec fn holds_event(all: [Sensor], rules: Rules, time: Time) -> Bool {
+  votes(all) >= rules.agree
+    or votes(all) > 0 and votes(all) >= all.count(sensor => is_left(sensor, time, rules.tail))
+}
+
+// It gave a sample in this row, or its last one found it settled, no more than a tail ago.
+spec fn is_left(sensor: Sensor, time: Time, tail: Int) -> Bool {
+  sensor.shaking is not none
+    or not sensor.is_raised and sensor.heard is some(last) and last - tail <= time <= last + tail
 }
 
 spec fn is_lively(detector: Detector, row: Row, at: Int) -> Bool {

@@ -77,6 +77,10 @@ test "the last sensor that reports can carry an event on" {
   expect events(["9    ", "9    "], tail: 1) == "EE..."
 }
 
+test "a sensor that dies before it rises doesn't cut an event short" {
+  expect events(["9999990", "9      ", "0      "], tail: 2) == "EEEEEEE"
+}
+
 test "a long tremor can't hide itself" {
   tremor = "4".repeat(5000) + "0"
   expect events([tremor, tremor]) == "E".repeat(5000) + "."

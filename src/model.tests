@@ -119,7 +119,11 @@ fn model_events(rows: [Row], rules: Rules) -> List<List<Int>?> {
       distances.push((sensor, offset.abs()))
     }
 
-    all_that_are_left = was_in_event and voters.size > 0 and voters.size == distances.size
+    one_is_settled = gauges.any(gauge => {
+      not gauge.is_raised and gauge.heard is some(heard) and (heard - row.time).abs() <= rules.tail
+    })
+
+    all_that_are_left = was_in_event and voters.size > 0 and not one_is_settled
     if voters.size >= rules.agree or all_that_are_left { last_shaking_row = index }
     if last_shaking_row is some(last) and index - last <= rules.tail {
       events.push(voters)

@@ -20,7 +20,7 @@ type Position = i128 where -(1 << 95) <= it <= 1 << 95
 pub type Level = i128 where 0 <= it <= 1 << 96
 
 pub type Sensor {
-  heard: Time? = none,                  // when it last gave a sample
+  pub readonly heard: Time? = none,     // when it last gave a sample
   center: Position = 0,                 // the offset that its samples swing around
   pub readonly shaking: Level? = none,  // the latest row's distance from that, if it had a sample
   pub readonly recent: Level = 0,
@@ -37,6 +37,11 @@ pub fn Sensor.new() -> Sensor {
 
 // A raised sensor doesn't vote in a row that it has no sample in.
 pub fn Sensor.is_voting(self) -> Bool { @is_raised and @shaking is not none }
+
+// Says whether it wasn't raised at its latest sample, and that came within `span` of this time.
+pub fn Sensor.was_settled_within(self, span: Count, time: Time) -> Bool {
+  not @is_raised and @heard is some(last) and (time - last).abs() <= span
+}
 
 // Takes the sensor's part of a row. Only `learn` changes the background.
 pub fn Sensor.observe(edit self, time: Time, sample: Int?, in_event: Bool, tuning: Tuning) {
