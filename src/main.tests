@@ -83,6 +83,38 @@ test "a tremor is copied with its lead-up and tail" with scenarios {
   })
 }
 
+test "a tremor outlasts an outage that's written as rows with no samples" with scenarios {
+  input = """
+    0 0 0
+    1 0 0
+    2 0 0
+    3 9 9
+    4 - -
+    5 - -
+    6 - -
+    7 0 0
+    8 3 3
+    9 -1 -1
+    10 3 3
+
+    """
+  expected = """
+    quiet 0 2 0..0/3 0..0/3
+    event 3 sensors 1 2
+    3 9 9
+    quiet 4 6 - -
+    7 0 0
+    8 3 3
+    9 -1 -1
+    10 3 3
+
+    """
+  with_tool(() => {
+    expect run_command("--sensors 2 --short 2 --long 3 --lead 0 --tail 1", input: input)
+      == CommandResult { stdout: expected }
+  })
+}
+
 fn arguments(settings: model.Settings) -> Text {
   Rules { tuning, agree, tail } = settings.rules()
   "--sensors 3 --agree {agree} --short {tuning.short} --long {tuning.long}"
