@@ -30,6 +30,7 @@ pub fn Detector.observe(edit self, row: Row) {
   claim @has_learned_unless_frozen(old self)
   claim @is_not_started_alone(old self, row)
   claim @is_not_hiding_tremor(old self)
+  claim @is_not_ended_by_silence(old self, row)
 
   @sensors.grow_to(row.samples.size, Sensor())
   for at, edit sensor in @sensors {
@@ -124,6 +125,14 @@ pub spec fn Detector.is_not_started_alone(self, before: Detector, row: Row) -> B
 // shaking.
 pub spec fn Detector.is_not_hiding_tremor(self, before: Detector) -> Bool {
   not before.in_event or sustained(@sensors, before) < @rules.agree or @in_event and @calm_rows == 0
+}
+
+// Silence isn't calm: an event only winds down in a row that has a sample, and only while a sensor
+// that has been heard from is settled.
+pub spec fn Detector.is_not_ended_by_silence(self, before: Detector, row: Row) -> Bool {
+  if not before.in_event or @in_event and @calm_rows <= before.calm_rows { return true }
+  row.samples.any(sample => sample is not none)
+    and @sensors.any(sensor => sensor.heard is not none and not sensor.is_raised)
 }
 
 spec fn sustained(all: [Sensor], before: Detector) -> Int {

@@ -43,6 +43,7 @@ pub fn Filter.push(edit self, row: Row) -> List<Record> {
   claim @detector.has_learned_unless_frozen(old @detector)
   claim @detector.is_not_started_alone(old @detector, row)
   claim @detector.is_not_hiding_tremor(old @detector)
+  claim @detector.is_not_ended_by_silence(old @detector, row)
 
   // A row in an event is copied at once, after all of its lead-up. No other row is copied.
   claim copied(result)
