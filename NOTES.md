@@ -15,7 +15,7 @@
 2. A summary gives the true minimum, maximum and count of each sensor's samples.
 3. Every gap in the recording is stated, and no summary reaches across one.
 4. One sensor alone can't start an event when agreement is required.
-5. When enough sensors rise together, the lead-up and every row until they settle are copied.
+5. When enough sensors rise together, the lead-up and every sample until they settle are copied.
 6. The background level stays frozen during an event, so a long tremor can't hide itself.
 
 ## Other rules
@@ -26,7 +26,8 @@
 - A damaged line is skipped whole, so its time shows as a gap if there are rows on both sides of it.
 - The lead-up and the tail are counted in rows, so they reach across gaps. A lead-up doesn't reach
   back into the event before.
-- A gap doesn't end an event. If the input ends during one, there's no `settled` line.
+- A gap doesn't end an event, and nor do rows with no samples at all, which don't count toward the
+  tail. If the input ends during an event, there's no `settled` line.
 - A gap is stated along with the row after it. While the input is stalled, nothing is sent.
 - A sensor doesn't vote in a row where it has no sample, and a missing sample never lowers the
   agreement that it takes to start an event.

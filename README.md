@@ -44,7 +44,7 @@ the two rows before it.
 | Output line | Meaning |
 |-|-|
 | `TIME SAMPLE…` | A row at full detail. |
-| `quiet FIRST LAST MIN..MAX/COUNT…` | A summary of the rows from FIRST to LAST, for each sensor. A count below the number of rows means missing samples, and `-` means none at all. |
+| `quiet FIRST LAST MIN..MAX/COUNT…` | A summary of the rows from FIRST to LAST, for each sensor. A count below the number of rows means missing samples, and `-` means none at all. During an event, only rows with no samples at all are summarized. |
 | `gap FIRST LAST` | Nothing was recorded from FIRST to LAST. |
 | `rewind FROM TO` | The clock stood still or went back. The rows on both sides are kept. |
 | `event TIME sensors N…` | These sensors, counted from 1, started an event at TIME. The lead-up comes next. |
@@ -90,10 +90,12 @@ Proved of that filter, for every row that it's given:
   in an event or outside one. Outside one, it has to rise afresh after a long silence.
 - An event starts exactly when enough sensors vote for it. If `--agree` is above 1, at least two
   sensors gave a sample in that row and have recent levels above their backgrounds.
-- An event goes on while enough sensors vote, and then for `--tail` rows.
+- An event goes on while enough sensors vote, and then for `--tail` rows that have samples. Silence
+  alone never ends it.
 - No sensor's background changes during an event. However long the event has lasted, it doesn't wind
   down while `--agree` raised sensors keep shaking at `--off` times their backgrounds or more.
-- A row in an event is copied at once, after its lead-up of up to `--lead` rows. No other is copied.
+- A row in an event is copied at once if it has a sample, after its lead-up of up to `--lead` rows.
+  No other is copied.
 - There's one `event` line, naming the sensors that voted, when an event starts, and one `settled`
   line when it ends.
 

@@ -47,6 +47,9 @@ pub fn Detector.observe(edit self, row: Row) {
   // A sustained sensor always votes.
   prove if old @in_event { voting >= sustained(@sensors, old self) }
 
+  // A row with no samples says no more about the ground than a gap does.
+  if @in_event and not row.has_samples() { return }
+
   // If a quake silences some of the sensors, those that are left are enough to go on with.
   needed = if @in_event { present.clamp(1, @rules.agree) } else { @rules.agree }
   if voting >= needed {
@@ -88,10 +91,12 @@ pub spec fn Detector.has_judged_each_sensor(self, before: Detector, row: Row) ->
 }
 
 // An event starts exactly when enough sensors agree. It goes on while enough of them shake, and
-// then for `tail` calm rows.
+// then for `tail` calm rows. A row with no samples doesn't count either way.
 pub spec fn Detector.has_followed_votes(self, before: Detector, row: Row) -> Bool {
   if not before.in_event {
     @in_event == (votes(@sensors) >= @rules.agree) and @calm_rows == 0
+  } else if row.samples.all(sample => sample is none) {
+    @in_event and @calm_rows == before.calm_rows
   } else if holds_event(@sensors, @rules, row.time) {
     @in_event and @calm_rows == 0
   } else if before.calm_rows < @rules.tail {

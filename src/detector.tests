@@ -74,7 +74,11 @@ test "a settled sensor's brief dropouts change no event" (
 
 test "the last sensor that reports can carry an event on" {
   expect events(["99990", "9    ", "9    "]) == "EEEE."
-  expect events(["9    ", "9    "], tail: 1) == "EE..."
+}
+
+test "rows with no samples don't count toward the tail, or start it again" {
+  expect events(["9    ", "9    "], tail: 1) == "EEEEE"
+  expect events(["90   000", "90   000"], tail: 2) == "EEEEEE.."
 }
 
 test "a sensor that dies before it rises doesn't cut an event short" {

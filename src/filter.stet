@@ -11,7 +11,7 @@ pub type Filter {
   lead_up: Deque<Entry> = Deque(),      // the latest quiet rows, which an event would release
   pub readonly previous: Time? = none,  // the time of the latest row
 }
-  claim @lead_up.size <= @lead
+  claim @lead_up.size <= if @detector.in_event { 0 } else { @lead }
 
 pub fn Filter.new(rules: Rules, lead: Count, rows_per_summary: Positive) -> Filter {
   claim result.held() == [] and result.previous is none
@@ -45,9 +45,13 @@ pub fn Filter.push(edit self, row: Row) -> List<Record> {
   claim @detector.is_not_hiding_tremor(old @detector)
   claim @detector.is_not_ended_by_silence(old @detector, row)
 
-  // A row in an event is copied at once, after all of its lead-up. No other row is copied.
+  // A row with samples in an event is copied at once, after all of its lead-up. No other row is.
   claim copied(result)
-    == if @detector.in_event { rows_of((old @lead_up).into_list()) + [row] } else { [] }
+    == if @detector.in_event and row.samples.any(sample => sample is not none) {
+      rows_of((old @lead_up).into_list()) + [row]
+    } else {
+      []
+    }
 
   // An alert is sent when an event starts or ends, and at no other time.
   claim alerts(result) == match (old @detector.in_event, @detector.in_event) {
@@ -71,13 +75,15 @@ pub fn Filter.push(edit self, row: Row) -> List<Record> {
     ready = @packer.close()
     ready.push(:event(row.time, @detector.voters()))
   } else if was_in_event and not @detector.in_event {
+    ready = @packer.close()
     ready.push(:settled(row.time))
   }
 
+  // An event waits out an outage, however long. Its empty rows are summarized, to spare the link.
   @lead_up.push_back(entry)
-  if @detector.in_event {
+  if @detector.in_event and row.has_samples() {
     ready.append(copy_all(edit @packer, replace(edit @lead_up, Deque()).into_list()))
-  } else if @lead_up.size > @lead {
+  } else if @detector.in_event or @lead_up.size > @lead {
     ready.append(summarize_oldest(edit @packer, edit @lead_up))
   }
 

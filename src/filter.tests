@@ -36,3 +36,14 @@ test "a long recording, with every kind of line, matches the model's" {
     expect lines.any(line => line.starts_with(kind))
   }
 }
+
+test "outages anywhere in a long recording match the model's" (settings: Settings, seed: u8) {
+  var rng = random.new(seed), is_out = false
+  var rows = model.long_recording(edit rng)
+  for edit row in rows {
+    is_out = rng.below(if is_out { 2 } else { 8 }) == 0
+    if is_out { row.samples = [none, none, none] }
+  }
+
+  expect filtered(rows, settings) == model.output(rows, settings)
+}

@@ -91,6 +91,8 @@ data Gauge {
   is_raised: Bool = false,
 }
 
+fn is_empty(row: Row) -> Bool { row.samples == [none, none, none] }
+
 // For each row, the sensors that vote in it if it's in an event, or else none.
 fn model_events(rows: [Row], rules: Rules) -> List<List<Int>?> {
   tuning = rules.tuning
@@ -125,7 +127,8 @@ fn model_events(rows: [Row], rules: Rules) -> List<List<Int>?> {
 
     all_that_are_left = was_in_event and voters.size > 0 and not one_is_settled
     if voters.size >= rules.agree or all_that_are_left { last_shaking_row = index }
-    if last_shaking_row is some(last) and index - last <= rules.tail {
+    if last_shaking_row is some(last)
+        and rows[last + 1..index + 1].count(later => not is_empty(later)) <= rules.tail {
       events.push(voters)
       continue
     }
@@ -179,13 +182,14 @@ pub fn output(rows: [Row], settings: Settings) -> List<Text> {
     if time <= before { lines.push("rewind {before} {time}") }
 
     var end = at + 1
-    if causes[at] is not none {
+    is_outage = events[at] is not none and is_empty(rows[at])
+    if causes[at] is not none and not is_outage {
       shown = rows[at].samples.map(sample => sample.map(value => " {value}") else " -")
       lines.push("{time}{shown.join("")}")
     } else {
       while end < rows.size
           and end - at <= settings.summary
-          and causes[end] is none
+          and (if is_outage { is_empty(rows[end]) } else { causes[end] is none })
           and rows[end].time == rows[end - 1].time + 1 {
         end += 1
       }

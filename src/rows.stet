@@ -9,6 +9,8 @@ pub type Positive = Int where it >= 1
 // What the sensors read at one time. A sensor that gave no reading has none.
 pub data Row { time: Time, samples: List<Int?> }
 
+pub fn Row.has_samples(self) -> Bool { @samples.any(sample => sample is not none) }
+
 pub table Damage | message: LogLine {
   bad_time       | "the time isn't a whole number from 0 up that fits in 64 bits"
   bad_sample     | "a sample is neither - nor an integer that fits in 64 bits"
