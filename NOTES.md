@@ -3,12 +3,32 @@
 ## Open questions
 - **Should an event have a longest length?** The background is frozen during an event. So if enough
   sensors become noisier for good, or wake up together after a logger has padded an outage with
-  zeros, the event lasts until the filter is restarted. Any limit would let a long tremor hide
-  itself, which the spec forbids, so there is none.
+  zeros, the event lasts until the filter is restarted. So it does if the only sensor that's left
+  stays noisy. Any limit would let a long tremor hide itself, which the spec forbids, so there is
+  none. A `--floor` near the site's noise prevents the case of the zeros.
+- **Should the background be shielded before an event too?** It learns from every row outside one.
+  At the defaults, these give no event at all: a tremor that takes 60 s to grow to 30 times the
+  noise, one that reaches the second of two sensors 35 s late, and a quake 30 s after one
+  full-scale 24-bit glitch on one of two sensors. A longer `--long` helps with the first two.
+  Freezing or capping what a raised sensor learns would help with the last two, but a sensor that
+  turned noisy would then stay raised for longer, and lend its vote to any knock on another.
+- **Should a last line with no line ending be trusted?** It is, so that no sample of a whole file is
+  dropped. But if the logger crashed, or is still writing the file, `5000123` can be read as `5`,
+  with no warning. The alternative is to report that line as damaged and skip it.
+- **Should windows that hide quakes be refused?** With `--short 750` and the other defaults, a quake
+  at 200 times the noise gives no event. README.md warns of it. Refusing a `--long` that isn't above
+  `--on` times `--short` would also refuse tiny windows that do work, as in its example.
 - **Who has to settle?** The spec says "until they settle". Here an event winds down once too few
   sensors are left to agree, so that one sensor that the quake broke can't hold the link for good.
+  The cost is that if one of two shaking sensors fails while a third is calm, the rest of the tremor
+  is only summarized.
 - **What does the post's logger write?** The spec gives no formats. Here both input and output are
-  lines of text, and time is a sample number that goes up by one with each row.
+  lines of text, and time is a sample number that goes up by one with each row. It matters if:
+  - Sensors take turns, and never share a row. They can't agree, so no event ever starts.
+  - A dead sensor is written as something like `NaN`. Each such line is skipped, with the other
+    sensors' samples, and the link hears nothing until a good line comes.
+  - Lines end in CR alone. That's one endless line, so nothing is sent and memory grows. If it
+    begins with `#`, it isn't even reported. A limit on a line's length would catch a live stream.
 
 ## Rules that always hold
 1. Every sample is either copied exactly or counted in one summary, in the order that it arrived.

@@ -8,7 +8,8 @@ each line as soon as it's decided, so it can sit between the logger and the radi
 
 ## Example
 Each line of input is a sample number, which goes up by one, and then an integer for each sensor, or
-`-` if that sensor gave nothing. The windows here are tiny, to fit a tremor into a few rows.
+`-` if that sensor gave nothing. Lines end in LF or CR LF. The windows here are tiny, to fit a
+tremor into a few rows.
 
 ```sh
 tmp/keep-the-shaking --sensors 2 --short 1 --long 3 --lead 2 --tail 1 <<END
@@ -68,10 +69,16 @@ suit 100 samples a second.
 | `--tail N` | 1000 | How many rows to copy after the sensors settle. |
 | `--summary N` | 1000 | The most rows that one summary covers. |
 
+Keep `--long` well above `--on` times `--short`. Otherwise the background catches up before a sensor
+can rise, and even a strong quake is missed with no warning.
+
 A damaged line is reported on standard error and skipped. The exit code is 1 if there were any, 2 for
 a bad option or input that can't be read, 3 if output was lost, and otherwise 0. At the end of the
 input, after a failed read, and on SIGINT, SIGTERM or SIGHUP, the rows still held are summarized and
-sent.
+sent. After a signal, the program ends by that signal, even if output was lost.
+
+A last line with no line ending is taken as a row, even if it was cut in the middle of a number. So
+don't name a file that the logger is still writing. Pipe it in, as with `tail -n +1 -f`.
 
 ## What's proved, and what's tested
 Proved of the command, unless a write fails or the program is killed:
@@ -90,14 +97,19 @@ Proved of that filter, for every row that it's given:
   in an event or outside one. Outside one, it has to rise afresh after a long silence.
 - An event starts exactly when enough sensors vote for it. If `--agree` is above 1, at least two
   sensors gave a sample in that row and have recent levels above their backgrounds.
-- An event goes on while enough sensors vote, and then for `--tail` rows that have samples. Silence
-  alone never ends it.
+- An event goes on while `--agree` sensors vote, or while some vote and the rest have gone silent,
+  which for a settled sensor takes longer than `--tail`. Then it goes on for `--tail` rows that have
+  samples. A row with no samples never ends it.
 - No sensor's background changes during an event. However long the event has lasted, it doesn't wind
-  down while `--agree` raised sensors keep shaking at `--off` times their backgrounds or more.
+  down while `--agree` raised sensors give samples and keep their recent levels at `--off` times
+  their backgrounds or more.
 - A row in an event is copied at once if it has a sample, after its lead-up of up to `--lead` rows.
   No other is copied.
 - There's one `event` line, naming the sensors that voted, when an event starts, and one `settled`
   line when it ends.
+
+These rules are about levels and votes. It isn't proved that every tremor raises a sensor, or that
+every event ends, and NOTES.md has cases where they don't.
 
 No index, overflow or contract in this program's own code can fail, short of counting 2^63 lines.
 Two panics that no run should reach are checked at run time: a summary of 2^63 rows, and an empty
