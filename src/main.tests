@@ -115,6 +115,98 @@ test "a tremor outlasts an outage that's written as rows with no samples" with s
   })
 }
 
+const tiny = "--sensors 2 --short 1 --long 8 --lead 2 --tail 1"
+
+// Rows in which two sensors swing this far to each side of 0 in turn.
+fn swings(count: Size, first: Int, second: Int) -> List<Text> {
+  List.filled_by(count, at => if at % 2 == 0 { "{first} {second}" } else { "{-first} {-second}" })
+}
+
+// Runs the command on ten calm rows and then these, which it numbers.
+fn expect_after_calm(samples: [Text], expected: [Text]) {
+  var input = ""
+  for time, pair in swings(10, 10, 10) + samples { input.add("{time} {pair}\n") }
+  with_tool(() => {
+    expect run_command(tiny, input: input) == CommandResult { stdout: expected.join("\n") + "\n" }
+  })
+}
+
+test "a tremor that grows slowly is an event" with scenarios {
+  growth = [15, -25, 35, -45, 55, -65, 75, -10, 10, -10, 10].map(value => "{value} {value}")
+  expect_after_calm(growth, [
+    "quiet 0 11 -25..15/12 -25..15/12",
+    "event 14 sensors 1 2",
+    "12 35 35\n13 -45 -45\n14 55 55\n15 -65 -65\n16 75 75\n17 -10 -10\n18 10 10",
+    "settled 19",
+    "quiet 19 20 -10..10/2 -10..10/2",
+  ])
+}
+
+test "a tremor that reaches the second sensor late is an event" with scenarios {
+  expect_after_calm(swings(10, 300, 10) + swings(2, 300, 300) + swings(4, 10, 10), [
+    "quiet 0 17 -300..300/18 -10..10/18",
+    "event 20 sensors 1 2",
+    "18 300 10\n19 -300 -10\n20 300 300\n21 -300 -300\n22 10 10\n23 -10 -10",
+    "settled 24",
+    "quiet 24 25 -10..10/2 -10..10/2",
+  ])
+}
+
+test "a quake soon after a glitch is an event" with scenarios {
+  glitch: List<Text> = ["8388607 10", "-10 -10"]
+  expect_after_calm(glitch + swings(4, 10, 10) + swings(3, 200, 200) + swings(4, -10, -10), [
+    "quiet 0 13 -10..8388607/14 -10..10/14",
+    "event 16 sensors 1 2",
+    "14 10 10\n15 -10 -10\n16 200 200\n17 -200 -200\n18 200 200\n19 -10 -10\n20 10 10",
+    "settled 21",
+    "quiet 21 22 -10..10/2 -10..10/2",
+  ])
+}
+
+test "a sensor that has long been noisy doesn't second a knock on another" with scenarios {
+  expect_after_calm(swings(28, 60, 10) + swings(1, 60, 200) + swings(3, -60, -10), [
+    "quiet 0 41 -60..60/42 -10..200/42",
+  ])
+}
+
+// Returns the times at which events start, for two sensors with these options. `sample` is given a
+// time, a sensor's position and some ordinary noise.
+fn event_times(options: Options, count: Size, sample: fn(Int, Int, Int) -> Int) -> List<Int> {
+  var filter = options.filter(), rng = random.new(1), times = List<Int>()
+  for time in 0..count {
+    samples = [0, 1].map(sensor => some(sample(time, sensor, rng.below(81) - 40)))
+    if filter.push(Row { time, samples }).any(record => record is :event(_, _)) { times.push(time) }
+  }
+
+  times
+}
+
+fn default_options() -> Options { Options { file: none, sensors: 2 } }
+
+test "at the defaults, a tremor that takes 60 s to grow to 30 times the noise is an event" {
+  times = event_times(default_options(), 10_000, (time, _, noise) => {
+    noise + noise * 29 * max(time - 4000, 0) / 6000
+  })
+
+  expect times is [start] and 4000 < start < 5500
+}
+
+test "at the defaults, a tremor that reaches the second sensor 35 s late is an event" {
+  times = event_times(default_options(), 9000, (time, sensor, noise) => {
+    if time >= 4000 + 3500 * sensor { 30 * noise } else { noise }
+  })
+
+  expect times is [start] and 7500 <= start < 7600
+}
+
+test "at the defaults, a quake 30 s after a full-scale glitch is an event" {
+  times = event_times(default_options(), 8000, (time, sensor, noise) => {
+    if (time, sensor) == (4000, 0) { 8388607 } else if time >= 7000 { 30 * noise } else { noise }
+  })
+
+  expect times is [start] and 7000 <= start < 7100
+}
+
 fn arguments(settings: model.Settings) -> Text {
   Rules { tuning, agree, tail } = settings.rules()
   "--sensors 3 --agree {agree} --short {tuning.short} --long {tuning.long}"
