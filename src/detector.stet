@@ -28,6 +28,7 @@ pub fn Detector.observe(edit self, row: Row) {
   claim @has_judged_each_sensor(old self, row)
   claim @has_followed_votes(old self, row)
   claim @has_learned_unless_frozen(old self)
+  claim @has_kept_sensors_useful(old self)
   claim @is_not_started_alone(old self, row)
   claim @is_not_hiding_tremor(old self)
   claim @is_not_ended_by_silence(old self, row)
@@ -115,6 +116,14 @@ pub spec fn Detector.has_learned_unless_frozen(self, before: Detector) -> Bool {
     } else {
       sensor.has_learned(before.sensor(at), @rules.tuning)
     }
+  }
+}
+
+// No sample deafens a sensor, and outside an event, none is stuck with too low a background.
+pub spec fn Detector.has_kept_sensors_useful(self, before: Detector) -> Bool {
+  every at, sensor in @sensors {
+    sensor.is_not_deafened(before.sensor(at), @rules.tuning)
+      and (@in_event or sensor.is_adapting(before.sensor(at), @rules.tuning))
   }
 }
 

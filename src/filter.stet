@@ -41,6 +41,7 @@ pub fn Filter.push(edit self, row: Row) -> List<Record> {
   claim @detector.has_judged_each_sensor(old @detector, row)
   claim @detector.has_followed_votes(old @detector, row)
   claim @detector.has_learned_unless_frozen(old @detector)
+  claim @detector.has_kept_sensors_useful(old @detector)
   claim @detector.is_not_started_alone(old @detector, row)
   claim @detector.is_not_hiding_tremor(old @detector)
   claim @detector.is_not_ended_by_silence(old @detector, row)

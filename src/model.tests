@@ -136,9 +136,12 @@ fn model_events(rows: [Row], rules: Rules) -> List<List<Int>?> {
     events.push(none)
     for (sensor, distance) in distances {
       edit learner = gauges[sensor]
+      settling = max(learner.background, tuning.floor << 32) * tuning.off.units  // in hundredths
+      is_unsettled = learner.samples_learned >= tuning.long and learner.recent * 100 >= settling
+      counted = if is_unsettled { settling / 100 } else { distance }
       learner.samples_learned += 1
       window = min(learner.samples_learned, tuning.long)
-      learner.background += (distance - learner.background) / window
+      learner.background += (counted - learner.background) / window
     }
   }
 

@@ -141,11 +141,27 @@ pub spec fn Sensor.has_voted(
     and @is_voting() == @is_raised
 }
 
-// Its background has taken in its latest shaking, if it had a sample.
+// Its background has taken in its latest shaking, if it had a sample. Once it has a background, its
+// settling level stands in for that shaking whenever its recent level is as high.
 pub spec fn Sensor.has_learned(self, before: Sensor, tuning: Tuning) -> Bool {
   shaking = @shaking else return @background == before.background and @learned == before.learned
+  lesson = if before.is_unsettled_by(@recent, tuning) { before.settles_at(tuning) } else { shaking }
   @learned == min(before.learned + 1, tuning.long)
-    and is_average(@background, before.background, shaking, @learned)
+    and is_average(@background, before.background, lesson, @learned)
+}
+
+// However large the sample was, it counted for no more than the settling level. One that leaves the
+// recent level below that can count for up to `short` times as much.
+pub spec fn Sensor.is_not_deafened(self, before: Sensor, tuning: Tuning) -> Bool {
+  level = before.settles_at(tuning)
+  most = if before.is_unsettled_by(@recent, tuning) { level } else { (level + 1) * tuning.short }
+  lift = @background - before.background - 1  // The 1 is for rounding.
+  before.learned < tuning.long or lift * tuning.long < most - before.background
+}
+
+// For as long as it's too noisy to settle, its background keeps gaining on the noise.
+pub spec fn Sensor.is_adapting(self, before: Sensor, tuning: Tuning) -> Bool {
+  @shaking is none or not before.is_unsettled_by(@recent, tuning) or @background > before.background
 }
 
 // It's raised, and both its recent level and this new shaking are at the `off` ratio or above.
@@ -160,6 +176,15 @@ pub spec fn Sensor.is_sustained_by(self, shaking: Level?, tuning: Tuning) -> Boo
 spec fn Sensor.is_stale(self, time: Time, tuning: Tuning) -> Bool {
   last = @heard else return true
   time > last + tuning.short or time < last - tuning.short
+}
+
+// It has its background, and this recent level is at or above its settling level.
+spec fn Sensor.is_unsettled_by(self, recent: Int, tuning: Tuning) -> Bool {
+  @learned >= tuning.long and @is_reached_by(recent, tuning.off, tuning)
+}
+
+spec fn Sensor.settles_at(self, tuning: Tuning) -> Int {
+  tuning.off.units * max(@background, tuning.floor * one_count) / 100
 }
 
 // The level is at least this many times the background, and this many times the floor.
