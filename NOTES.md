@@ -6,18 +6,9 @@
   zeros, the event lasts until the filter is restarted. So it does if the only sensor that's left
   stays noisy. Any limit would let a long tremor hide itself, which the spec forbids, so there is
   none. A `--floor` near the site's noise prevents the case of the zeros.
-- **Should the background be shielded before an event too?** It learns from every row outside one.
-  At the defaults, these give no event at all: a tremor that takes 60 s to grow to 30 times the
-  noise, one that reaches the second of two sensors 35 s late, and a quake 30 s after one
-  full-scale 24-bit glitch on one of two sensors. A longer `--long` helps with the first two.
-  Freezing or capping what a raised sensor learns would help with the last two, but a sensor that
-  turned noisy would then stay raised for longer, and lend its vote to any knock on another.
 - **Should a last line with no line ending be trusted?** It is, so that no sample of a whole file is
   dropped. But if the logger crashed, or is still writing the file, `5000123` can be read as `5`,
   with no warning. The alternative is to report that line as damaged and skip it.
-- **Should windows that hide quakes be refused?** With `--short 750` and the other defaults, a quake
-  at 200 times the noise gives no event. README.md warns of it. Refusing a `--long` that isn't above
-  `--on` times `--short` would also refuse tiny windows that do work, as in its example.
 - **Who has to settle?** The spec says "until they settle". Here an event winds down once too few
   sensors are left to agree, so that one sensor that the quake broke can't hold the link for good.
   The cost is that if one of two shaking sensors fails while a third is calm, the rest of the tremor
@@ -37,6 +28,9 @@
 4. One sensor alone can't start an event when agreement is required.
 5. When enough sensors rise together, the lead-up and every sample until they settle are copied.
 6. The background level stays frozen during an event, so a long tremor can't hide itself.
+7. Once a sensor has its background, no sample, however large, lifts it faster than README.md's rule
+   on the settling level allows.
+8. Outside an event, a sensor that turns steadily noisier by itself still settles in the end.
 
 ## Other rules
 - Blank lines, and lines that begin with `#`, are ignored. Spaces or tabs separate the numbers.
@@ -55,7 +49,8 @@
   sensor is left if it gave a sample in that row, or was settled at one no more than `--tail` ago.
 - When a sensor's time moves by more than `--short` between two of its samples, its center starts
   afresh. Outside an event, so does its recent level. Its background is always kept.
-- Outside an event the background goes on learning, even for a sensor that's raised alone.
+- The settling level stands in whether or not the sensor is raised, and for smaller shaking too. A
+  spike that leaves the recent level below the settling level is learned in full.
 - Nothing is saved between runs. After a restart, the first `--long` rows can't start an event.
 - While the link takes nothing, the filter stops reading and waits, for as long as it takes.
 - After a signal to stop, the link gets 30 seconds to take what's held. A power cut loses it.

@@ -69,8 +69,15 @@ suit 100 samples a second.
 | `--tail N` | 1000 | How many rows to copy after the sensors settle. |
 | `--summary N` | 1000 | The most rows that one summary covers. |
 
-Keep `--long` well above `--on` times `--short`. Otherwise the background catches up before a sensor
-can rise, and even a strong quake is missed with no warning.
+A sensor's *settling level* is `--off` times the larger of its background and `--floor`. Nothing is
+learned during an event. Outside one, once a sensor has learned `--long` samples:
+- While its recent level is at or above its settling level, the background averages in that level
+  in place of each sample's shaking, so that a tremor or a glitch only lifts it slowly.
+
+Keep `--long` well above `--on` times `--short`. Otherwise the background keeps pace with the recent
+level, and tremors are missed with no warning. With the other defaults, `--short 750` misses a
+sudden one at 6 times the noise. If `--long` is only about `--off` times `--short`, or less, even a
+strong quake is missed: `--short 2000` misses one at 200 times the noise.
 
 A damaged line is reported on standard error and skipped. The exit code is 1 if there were any, 2 for
 a bad option or input that can't be read, 3 if output was lost, and otherwise 0. At the end of the

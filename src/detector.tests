@@ -91,5 +91,6 @@ test "a long tremor can't hide itself" {
 }
 
 test "outside an event, the background gets used to a noisy sensor" {
-  expect events(["999999999", "000000009"]) == "........."
+  expect events(["9999999999", "0000000009"]) == ".........E"
+  expect events(["99999999999", "00000000009"]) == "..........."
 }

@@ -207,6 +207,15 @@ test "at the defaults, a quake 30 s after a full-scale glitch is an event" {
   expect times is [start] and 7000 <= start < 7100
 }
 
+test "a long --short hides the quakes that README.md warns of" {
+  (short, strength, events) = each((100, 6, 1), (750, 6, 0), (750, 200, 1), (2000, 200, 0))
+  times = event_times(Options { ..default_options(), short }, 20_000, (time, _, noise) => {
+    if time >= 10_000 { strength * noise } else { noise }
+  })
+
+  expect times.size == events
+}
+
 fn arguments(settings: model.Settings) -> Text {
   Rules { tuning, agree, tail } = settings.rules()
   "--sensors 3 --agree {agree} --short {tuning.short} --long {tuning.long}"

@@ -73,18 +73,37 @@ pub fn Sensor.observe(edit self, time: Time, sample: Int?, in_event: Bool, tunin
   @recent = moved_toward(@recent, shaking, tuning.short)
 
   needed = if @is_raised { tuning.off } else { tuning.on }
-  hundredths = @recent * 100 / max(@background, i128(tuning.floor) * one_count)
-  @is_raised = @learned >= tuning.long and hundredths >= needed.units
+  @is_raised = @has_reached(needed, tuning)
+}
+
+// The level that the ratios multiply.
+fn Sensor.baseline(self, tuning: Tuning) -> Level {
+  max(@background, i128(tuning.floor) * one_count)
+}
+
+// Says whether it has its background, and its recent level is at this ratio or above.
+fn Sensor.has_reached(self, ratio: Ratio, tuning: Tuning) -> Bool {
+  claim result == (@learned >= tuning.long and @is_reached_by(@recent, ratio, tuning))
+
+  @learned >= tuning.long and @recent * 100 / @baseline(tuning) >= ratio.units
 }
 
 // Counts the latest row in the background, which is a plain mean until it has `long` samples.
 pub fn Sensor.learn(edit self, tuning: Tuning) {
-  claim @has_learned(old self, tuning)
+  claim @has_learned(old self, tuning) and @is_adapting(old self, tuning)
   claim self == Sensor { ..old self, background: @background, learned: @learned }
 
   shaking = @shaking else return
+  is_unsettled = @has_reached(tuning.off, tuning)
   @learned = min(@learned, tuning.long - 1) + 1
-  @background = moved_toward(@background, shaking, @learned)
+  if is_unsettled {
+    // This may be a tremor that isn't an event yet, so it only counts as the settling level. It may
+    // also be new noise, so the background has to rise, even if a huge `long` rounds the step away.
+    settling_level = @baseline(tuning) * tuning.off.units / 100
+    @background = max(moved_toward(@background, settling_level, @learned), @background + 1)
+  } else {
+    @background = moved_toward(@background, shaking, @learned)
+  }
 }
 
 // One step of an exponential moving average.

@@ -1,3 +1,5 @@
+import ./model { Settings }
+
 const tuning = Tuning { short: 1, long: 4, on: 4, off: 2, floor: 1 }
 
 // Shows a ^ for each row in which the sensor votes. With `short` at 1, the recent level is just the
@@ -53,4 +55,35 @@ test "the widest swings don't overflow" {
   (low, high) = (Int.min_value(), Int.max_value())
   expect votes([low, low, low, low, high, low, high]) == "....^^^"
   expect votes([low, high, low, high, low, high]) == "......"
+}
+
+test "the settling level stands in for the shaking from exactly the off ratio up" {
+  // The settling level is 16. The sensor isn't raised below 32.
+  (shaking, counted) = each((15, 15), (16, 16), (17, 16), (32, 16), (Int.max_value(), 16))
+  var sensor = Sensor { heard: 0, learned: 4, background: 8 * one_count }
+  sensor.observe(1, shaking, false, tuning)
+  sensor.learn(tuning)
+  expect sensor.background == (3 * 8 + counted) * one_count / 4
+}
+
+test "a noisy sensor's background rises, however long its window" {
+  slow = Tuning { ..tuning, long: 50_000_000, off: 1.01 }
+  var sensor = Sensor { heard: 0, learned: slow.long, background: one_count }
+  sensor.observe(1, 1000, false, slow)
+  sensor.learn(slow)
+  expect sensor.background > one_count
+}
+
+test "a sensor that turns noisier settles in the end" (swing: u16, settings: Settings) {
+  drawn = settings.rules().tuning
+  var sensor = Sensor()
+
+  // At the slowest settings, the background takes about 9,500 rows to reach the widest swing.
+  for time in 0..10_000 {
+    sensor.observe(time, time % 2 * if time < 20 { 1 } else { 1000 + Int(swing) }, false, drawn)
+    sensor.learn(drawn)
+    if time == 22 { expect sensor.is_raised }
+  }
+
+  expect not sensor.is_raised
 }
