@@ -169,6 +169,17 @@ test "a sensor that has long been noisy doesn't second a knock on another" with 
   ])
 }
 
+test "after a flat spell, noise is summarized and a quake is still an event" with scenarios {
+  flat: List<Text> = List.filled(20, "-10 -10")
+  expect_after_calm(flat + swings(6, 10, 10) + swings(2, 200, 200) + swings(4, 10, 10), [
+    "quiet 0 33 -10..10/34 -10..10/34",
+    "event 36 sensors 1 2",
+    "34 10 10\n35 -10 -10\n36 200 200\n37 -200 -200\n38 10 10\n39 -10 -10",
+    "settled 40",
+    "quiet 40 41 -10..10/2 -10..10/2",
+  ])
+}
+
 // Returns the times at which events start, for two sensors with these options. `sample` is given a
 // time, a sensor's position and some ordinary noise.
 fn event_times(options: Options, count: Size, sample: fn(Int, Int, Int) -> Int) -> List<Int> {
@@ -205,6 +216,14 @@ test "at the defaults, a quake 30 s after a full-scale glitch is an event" {
   })
 
   expect times is [start] and 7000 <= start < 7100
+}
+
+test "at the defaults, noise that comes back after 5 flat minutes is no event" {
+  times = event_times(default_options(), 40_000, (time, _, noise) => {
+    if 4000 <= time < 34_000 { 17 } else { noise }
+  })
+
+  expect times == []
 }
 
 test "a long --short hides the quakes that README.md warns of" {
