@@ -84,6 +84,7 @@ pub fn long_recording(edit rng: random.Rng) -> List<Row> {
 // Levels are in 2^32nds of a count.
 data Gauge {
   heard: Int? = none,
+  samples: List<Int> = [],
   center: Int = 0,
   recent: Int = 0,
   background: Int = 0,
@@ -109,6 +110,7 @@ fn model_events(rows: [Row], rules: Rules) -> List<List<Int>?> {
 
       offset = (sample << 32) - gauge.center
       gauge.heard = row.time
+      gauge.samples.push(sample)
       gauge.center += offset / tuning.short
       gauge.recent += (offset.abs() - gauge.recent) / tuning.short
       usual = max(gauge.background, tuning.floor << 32)
@@ -136,6 +138,9 @@ fn model_events(rows: [Row], rules: Rules) -> List<List<Int>?> {
     events.push(none)
     for (sensor, distance) in distances {
       edit learner = gauges[sensor]
+      is_flat = Set.of(learner.samples.last_items(tuning.short + 1)).size == 1
+      if learner.samples_learned >= tuning.long and is_flat { continue }
+
       settling = max(learner.background, tuning.floor << 32) * tuning.off.units  // in hundredths
       is_unsettled = learner.samples_learned >= tuning.long and learner.recent * 100 >= settling
       counted = if is_unsettled { settling / 100 } else { distance }

@@ -1,4 +1,4 @@
-import ./model { Settings }
+import ./model { Settings, Tick }
 
 const tuning = Tuning { short: 1, long: 4, on: 4, off: 2, floor: 1 }
 
@@ -86,4 +86,29 @@ test "a sensor that turns noisier settles in the end" (swing: u16, settings: Set
   }
 
   expect not sensor.is_raised
+}
+
+data Beat { tick: Tick, is_missed: Bool, in_event: Bool }
+
+test "a flat spell only changes the background in its first samples, whatever interrupts it" (
+  held: Int,
+  spell: List<Beat>,
+  settings: Settings,
+) {
+  drawn = settings.rules().tuning
+  var sensor = Sensor()
+  for time in 0..drawn.long {
+    sensor.observe(time, time % 2 * 50, false, drawn)
+    sensor.learn(drawn)
+  }
+
+  var time = drawn.long - 1, length = 0
+  for beat in spell {
+    time = max(time + beat.tick.step, 0)
+    background = sensor.background
+    sensor.observe(time, if beat.is_missed { none } else { held }, beat.in_event, drawn)
+    if not beat.in_event { sensor.learn(drawn) }
+    if not beat.is_missed { length += 1 }
+    if length > drawn.short { expect sensor.background == background }
+  }
 }
