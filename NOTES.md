@@ -1,11 +1,6 @@
 # Notes
 
 ## Open questions
-- **Should an event have a longest length?** The background is frozen during an event. So if enough
-  sensors become noisier for good, or wake up together after a logger has padded an outage with
-  zeros, the event lasts until the filter is restarted. So it does if the only sensor that's left
-  stays noisy. Any limit would let a long tremor hide itself, which the spec forbids, so there is
-  none. A `--floor` near the site's noise prevents the case of the zeros.
 - **Should a last line with no line ending be trusted?** It is, so that no sample of a whole file is
   dropped. But if the logger crashed, or is still writing the file, `5000123` can be read as `5`,
   with no warning. The alternative is to report that line as damaged and skip it.
@@ -29,7 +24,8 @@
 5. When enough sensors rise together, the lead-up and every sample until they settle are copied.
 6. The background level stays frozen during an event, so a long tremor can't hide itself.
 7. Once a sensor has its background, no sample, however large, lifts it faster than README.md's rule
-   on the settling level allows.
+   on the settling level allows, and the rest of a flat spell after its first `--short` samples
+   never lowers it.
 8. Outside an event, a sensor that turns steadily noisier by itself still settles in the end.
 
 ## Other rules

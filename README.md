@@ -64,15 +64,18 @@ suit 100 samples a second.
 | `--long N` | 3000 | How many samples the background averages over. A sensor can't rise until it has given this many. |
 | `--on RATIO` | 4 | A sensor rises at this many times its background, |
 | `--off RATIO` | 1.5 | and settles below this many. |
-| `--floor N` | 1 | The least background to compare with, in counts. Set it near the site's usual noise, so that a flat spell can't make that noise look like an endless tremor. |
+| `--floor N` | 1 | The least background to compare with, in counts. Set it near the site's usual noise, so that a flat spell within the first `--long` samples can't make that noise look like an endless tremor. |
 | `--lead N` | 1000 | How many rows to copy before an event. |
 | `--tail N` | 1000 | How many rows to copy after the sensors settle. |
 | `--summary N` | 1000 | The most rows that one summary covers. |
 
 A sensor's *settling level* is `--off` times the larger of its background and `--floor`. Nothing is
 learned during an event. Outside one, once a sensor has learned `--long` samples:
-- While its recent level is at or above its settling level, the background averages in that level
-  in place of each sample's shaking, so that a tremor or a glitch only lifts it slowly.
+- A sample that equals each of its previous `--short` samples leaves the background unchanged, so
+  that a flat spell can't wear it down. Gaps, rewinds, missing samples and events don't break the run.
+- Otherwise, if its recent level, counting the new sample, is at or above its settling level, the
+  background averages in that level in place of the sample's shaking. So a tremor or a large glitch
+  only lifts it slowly.
 
 Keep `--long` well above `--on` times `--short`. Otherwise the background keeps pace with the recent
 level, and tremors are missed with no warning. With the other defaults, `--short 750` misses a
@@ -118,7 +121,7 @@ Proved of that filter, for every row that it's given:
 These rules are about levels and votes. It isn't proved that every tremor raises a sensor, or that
 every event ends, and NOTES.md has cases where they don't.
 
-No index, overflow or contract in this program's own code can fail, short of counting 2^63 lines.
+No index, overflow or contract in this program's own code can fail, short of counting 2^56 lines.
 Two panics that no run should reach are checked at run time: a summary of 2^63 rows, and an empty
 lead-up where there has to be a row. Running out of memory isn't ruled out, and there's no limit on
 the length of a line.

@@ -27,10 +27,19 @@ pub type Sensor {
   pub readonly background: Level = 0,
   pub readonly learned: Count = 0,  // how many samples are in the background, up to `long`
   pub readonly is_raised: Bool = false,
+  run_value: Int = 0,                              // its latest sample
+  run_length: Size = 0,                            // how many samples in a row have had that value
+  samples: ProofOnly<List<Int>> = proof_only([]),  // all that it has given
 }
+  // The run is all of the equal samples at the end.
+  claim @run_length <= @samples.size
+  claim every at in @samples.size - @run_length..@samples.size { @samples[at] == @run_value }
+  claim @run_length == @samples.size
+    or @run_length > 0 and @samples[@samples.size - @run_length - 1] != @run_value
 
 pub fn Sensor.new() -> Sensor {
   claim result.heard is none and not result.is_raised and result.learned == 0
+  claim result.samples == []
 
   Sensor {}
 }
@@ -58,6 +67,11 @@ pub fn Sensor.observe(edit self, time: Time, sample: Int?, in_event: Bool, tunin
   @shaking = none
   value = sample else return
   position = i128(value) * one_count
+
+  // Only a different sample ends a run. A silence or an event doesn't.
+  if value != @run_value { (@run_value, @run_length) = (value, 0) }
+  @run_length += 1
+  @samples = proof_only(@samples + [value])
 
   // After a long silence the offset may have moved, as when a digitizer restarts, and a rise from
   // before it is stale. An event keeps its sensors, so that a gap doesn't cut a tremor short.
@@ -94,6 +108,10 @@ pub fn Sensor.learn(edit self, tuning: Tuning) {
   claim self == Sensor { ..old self, background: @background, learned: @learned }
 
   shaking = @shaking else return
+
+  // A value that the logger holds isn't calm ground. Noise would look like a tremor beside it.
+  if @learned >= tuning.long and @run_length > tuning.short { return }
+
   is_unsettled = @has_reached(tuning.off, tuning)
   @learned = min(@learned, tuning.long - 1) + 1
   if is_unsettled {
@@ -128,6 +146,7 @@ pub spec fn Sensor.has_measured(
   value = sample
     else return @shaking is none
       and @heard == before.heard
+      and @samples == before.samples
       and @center == before.center
       and @recent == before.recent
 
@@ -137,6 +156,7 @@ pub spec fn Sensor.has_measured(
   recent = if is_stale and not in_event { before.background } else { before.recent }
   distance = max(position - center, center - position)
   @heard == time
+    and @samples == before.samples + [value]
     and @shaking is some(shaking)
     and shaking == distance
     and is_average(@center, center, position, tuning.short)
@@ -160,10 +180,12 @@ pub spec fn Sensor.has_voted(
     and @is_voting() == @is_raised
 }
 
-// Its background has taken in its latest shaking, if it had a sample. Once it has a background, its
-// settling level stands in for that shaking whenever its recent level is as high.
+// Its background has taken in its latest shaking, if it had a sample. Once it has a background, a
+// flat spell is left out, and its settling level stands in whenever its recent level is as high.
 pub spec fn Sensor.has_learned(self, before: Sensor, tuning: Tuning) -> Bool {
-  shaking = @shaking else return @background == before.background and @learned == before.learned
+  is_unchanged = @background == before.background and @learned == before.learned
+  shaking = @shaking else return is_unchanged
+  if before.learned >= tuning.long and @is_flat(tuning) { return is_unchanged }
   lesson = if before.is_unsettled_by(@recent, tuning) { before.settles_at(tuning) } else { shaking }
   @learned == min(before.learned + 1, tuning.long)
     and is_average(@background, before.background, lesson, @learned)
@@ -178,9 +200,10 @@ pub spec fn Sensor.is_not_deafened(self, before: Sensor, tuning: Tuning) -> Bool
   before.learned < tuning.long or lift * tuning.long < most - before.background
 }
 
-// For as long as it's too noisy to settle, its background keeps gaining on the noise.
+// For as long as it's too noisy to settle, and not flat, its background keeps gaining on the noise.
 pub spec fn Sensor.is_adapting(self, before: Sensor, tuning: Tuning) -> Bool {
-  @shaking is none or not before.is_unsettled_by(@recent, tuning) or @background > before.background
+  if @shaking is none or @is_flat(tuning) { return true }
+  not before.is_unsettled_by(@recent, tuning) or @background > before.background
 }
 
 // It's raised, and both its recent level and this new shaking are at the `off` ratio or above.
@@ -195,6 +218,13 @@ pub spec fn Sensor.is_sustained_by(self, shaking: Level?, tuning: Tuning) -> Boo
 spec fn Sensor.is_stale(self, time: Time, tuning: Tuning) -> Bool {
   last = @heard else return true
   time > last + tuning.short or time < last - tuning.short
+}
+
+// Its latest sample equals each of the `short` before it.
+spec fn Sensor.is_flat(self, tuning: Tuning) -> Bool {
+  latest = @samples.size - 1
+  latest >= tuning.short
+    and every at in latest - tuning.short..latest { @samples[at] == @samples[latest] }
 }
 
 // It has its background, and this recent level is at or above its settling level.
