@@ -37,6 +37,25 @@ test "a damaged line's number counts blank lines and comments" with scenarios {
   })
 }
 
+test "a last line with no ending is damaged" with scenarios {
+  with_tool(() => {
+    expect run_command("--sensors 2", input: "0 5000120 5000121\n1 5000122 5") == CommandResult {
+      exit_code: 1,
+      stdout: "quiet 0 0 5000120..5000120/1 5000121..5000121/1\n",
+      stderr: "keep-the-shaking: skipped line 2: it has no line ending\n",
+    }
+  })
+}
+
+test "input whose lines end in CR alone is one damaged line" with scenarios {
+  with_tool(() => {
+    expect run_command("--sensors 2", input: "# post\r0 1 2\r1 3 4\r") == CommandResult {
+      exit_code: 1,
+      stderr: "keep-the-shaking: skipped line 1: it has no line ending\n",
+    }
+  })
+}
+
 test "one time far in the future doesn't cost the rows after it" with scenarios {
   with_tool(() => {
     expect run_command("--sensors 1 --agree 1", input: "1 5\n9000 6\n3 7\n4 8\n").stdout.lines()
