@@ -133,6 +133,9 @@ fn run(options: Options) -> Outcome {
       or io.reader_or_stdin failed _
   }
 
+  // No line is read until its ending has come, so nothing from a cut one can be sent.
+  claim before io.Reader.read_line(reader, _) { reader.buffered().has('\n') }
+
   // Unless a write fails, the output is the filter's records, and they account for every row.
   claim if succeeds {
     io.printed() == written(records_made()) and facts(records_made()) == recording(rows_read())

@@ -56,6 +56,32 @@ test "input whose lines end in CR alone is one damaged line" with scenarios {
   })
 }
 
+// It has a byte-order mark, both endings, and every kind of line that isn't damaged.
+const varied = "\u{feff}# post\r\n0 512 -34\n\n \t\n1 - 78\r\n"
+
+test "wherever the input is cut, only its whole lines count" with scenarios {
+  input = varied.bytes[..each(0..=varied.size)]
+  whole_lines = input.count(byte => byte == '\n')
+  stdout = match whole_lines {
+    0..=1 => ""
+    2..=4 => "quiet 0 0 512..512/1 -34..-34/1\n"
+    else => "quiet 0 1 512..512/1 -34..78/2\n"
+  }
+
+  expected = if input.is_empty() or input.ends_with("\n") {
+    CommandResult { stdout }
+  } else {
+    stderr = "keep-the-shaking: skipped line {whole_lines + 1}: it has no line ending\n"
+    CommandResult { exit_code: 1, stdout, stderr }
+  }
+
+  with_tool(() => {
+    expect run_command("--sensors 2", input: input) == expected
+    scenarios.write_file("cut", input)
+    expect run_command("--sensors 2 cut") == expected
+  })
+}
+
 test "one time far in the future doesn't cost the rows after it" with scenarios {
   with_tool(() => {
     expect run_command("--sensors 1 --agree 1", input: "1 5\n9000 6\n3 7\n4 8\n").stdout.lines()
