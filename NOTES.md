@@ -1,9 +1,6 @@
 # Notes
 
 ## Open questions
-- **Should a last line with no line ending be trusted?** It is, so that no sample of a whole file is
-  dropped. But if the logger crashed, or is still writing the file, `5000123` can be read as `5`,
-  with no warning. The alternative is to report that line as damaged and skip it.
 - **Who has to settle?** The spec says "until they settle". Here an event winds down once too few
   sensors are left to agree, so that one sensor that the quake broke can't hold the link for good.
   The cost is that if one of two shaking sensors fails while a third is calm, the rest of the tremor
@@ -17,7 +14,8 @@
     begins with `#`, it isn't even reported. A limit on a line's length would catch a live stream.
 
 ## Rules that always hold
-1. Every sample is either copied exactly or counted in one summary, in the order that it arrived.
+1. Every sample of an undamaged line is either copied exactly or counted in one summary, in the
+   order that it arrived. Nothing from a line without an ending is ever sent.
 2. A summary gives the true minimum, maximum and count of each sensor's samples.
 3. Every gap in the recording is stated, and no summary reaches across one.
 4. One sensor alone can't start an event when agreement is required.
@@ -32,7 +30,7 @@
 - Blank lines, and lines that begin with `#`, are ignored. Spaces or tabs separate the numbers.
 - Samples are 64-bit integers, and so are times, from 0 up. A copy keeps the value and not the
   spelling, so `+007` is sent as `7`.
-- A last line with no line ending counts as a row, unless a signal or a failed read cut it off.
+- A line that a signal or a failed read cuts off is dropped, and isn't reported as damaged.
 - A damaged line is skipped whole, so its time shows as a gap if there are rows on both sides of it.
 - The lead-up and the tail are counted in rows, so they reach across gaps. A lead-up doesn't reach
   back into the event before.

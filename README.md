@@ -87,8 +87,9 @@ a bad option or input that can't be read, 3 if output was lost, and otherwise 0.
 input, after a failed read, and on SIGINT, SIGTERM or SIGHUP, the rows still held are summarized and
 sent. After a signal, the program ends by that signal, even if output was lost.
 
-A last line with no line ending is taken as a row, even if it was cut in the middle of a number. So
-don't name a file that the logger is still writing. Pipe it in, as with `tail -n +1 -f`.
+Anything after the input's last LF is one damaged line, even if it's only spaces or a comment, since
+it may have been cut short. So is a whole input that has no LF, unless it's empty. To follow a file
+that the logger is still writing, pipe it in, as with `tail -n +1 -f`.
 
 ## What's proved, and what's tested
 Proved of the command, unless a write fails or the program is killed:

@@ -65,6 +65,25 @@ fn send(ready: [Record]) {
   tasks.uncanceled(forever, () => io.write_stdout(text)) catch error { fail WriteFailed { error } }
 }
 
+// Reads until a whole line is buffered, or returns false if the input ends first. `read_line` alone
+// wouldn't say whether its line had an ending.
+fn wait_for_line(edit reader: io.Reader) -> Bool {
+  claim if succeeds { result == reader.buffered().has('\n') }
+  claim if succeeds and not result {
+    last io.Reader.fill(_, wanted) returned size and size < wanted
+  }
+
+  var searched = 0
+  while not reader.buffered()[searched..].has('\n') {
+    invariant searched <= reader.buffered().size and not reader.buffered()[..searched].has('\n')
+
+    searched = reader.buffered().size
+    if reader.fill(searched + 1) == searched { return false }
+  }
+
+  true
+}
+
 // A damaged line is reported and skipped, since nobody is at the post to restart the filter.
 // If a read fails, `ready` has any records that are still to be sent.
 fn feed(edit filter: Filter, edit ready: List<Record>, options: Options) -> Outcome {
@@ -79,7 +98,7 @@ fn feed(edit filter: Filter, edit ready: List<Record>, options: Options) -> Outc
 
   var reader = io.reader_or_stdin(options.file?.path())
   var outcome = Outcome.complete, line_number = 0
-  while reader.read_line() is some(line) {
+  while wait_for_line(edit reader) and reader.read_line() is some(line) {
     invariant io.printed() is some(out) and out + written(ready) == written(records_made())
     invariant facts(records_made()) + filter.held() == recording(rows_read())
     invariant rows.parse.calls.size == lines_read()
@@ -113,6 +132,13 @@ fn feed(edit filter: Filter, edit ready: List<Record>, options: Options) -> Outc
     if not reader.buffered().has('\n') { send(replace(edit ready, [])) }
   }
 
+  // Whatever follows the last LF may have been cut in the middle of a number.
+  if not reader.buffered().is_empty() {
+    line_number += 1
+    Log.line("{program}: skipped line {line_number}: it has no line ending")
+    outcome = :damaged_lines
+  }
+
   outcome
 }
 
@@ -128,7 +154,9 @@ fn run(options: Options) -> Outcome {
   }
 
   claim if succeeds {
-    last io.Reader.read_line returned none
+    last wait_for_line returned false
+      or last io.Reader.read_line returned none
+      or io.Reader.fill failed _
       or io.Reader.read_line failed _
       or io.reader_or_stdin failed _
   }

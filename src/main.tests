@@ -6,7 +6,7 @@ import server/scenarios { CommandResult, becomes_true, run_command, start_comman
 import ./model
 
 fn with_tool(scene: fn()) {
-  scenarios.run(main, autostart: false, files: [("in", "0 1 2\r\n1 3 -")], scene)
+  scenarios.run(main, autostart: false, files: [("in", "0 1 2\r\n1 3 -\n")], scene)
 }
 
 test "reads a file or standard input" with scenarios {
@@ -109,6 +109,7 @@ test "a tremor is copied with its lead-up and tail" with scenarios {
     8 -50 160
     9 -49 161
     10 -50 160
+
     """
   expected = """
     quiet 0 2 0..1/3 100..101/3
@@ -302,7 +303,7 @@ test "every option has the effect that it has in the model" with scenarios {
     summary: rng.below(4),
   }
 
-  input = rows.map(row => row.line()).join("\n")
+  input = rows.map(row => row.line()).join("\n") + "\n"
   expected = model.output(rows, settings).join("\n") + "\n"
   with_tool(() => {
     expect run_command(arguments(settings), input: input) == CommandResult { stdout: expected }
