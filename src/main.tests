@@ -161,6 +161,31 @@ test "a tremor outlasts an outage that's written as rows with no samples" with s
   })
 }
 
+test "a sensor that gives NaN doesn't silence the others" with scenarios {
+  input = """
+    0 0 100 7
+    1 1 101 NaN
+    2 0 100 nan
+    3 1 101 NAN
+    4 500 600 NaN
+    5 500 600 NaN
+
+    """
+  expected = """
+    quiet 0 2 0..1/3 100..101/3 7..7/1
+    event 4 sensors 1 2
+    3 1 101 -
+    4 500 600 -
+    settled 5
+    quiet 5 5 500..500/1 600..600/1 -
+
+    """
+  with_tool(() => {
+    expect run_command("--sensors 3 --short 1 --long 3 --lead 1 --tail 0", input: input)
+      == CommandResult { stdout: expected }
+  })
+}
+
 const tiny = "--sensors 2 --short 1 --long 8 --lead 2 --tail 1"
 
 // Rows in which two sensors swing this far to each side of 0 in turn.
