@@ -85,7 +85,8 @@ pub spec fn spells(line: [u8], row: Row) -> Bool {
 }
 
 spec fn spells_sample(word: [u8], sample: Int?) -> Bool {
-  if sample is some(value) { parsed_int(word) == value } else { word == "-".bytes }
+  value = sample else return word is ['-'] | ['N' | 'n', 'A' | 'a', 'N' | 'n']
+  parsed_int(word) == value
 }
 
 // A copy is exact: it spells the row, so `parse` reads the same row back from it.
