@@ -8,8 +8,6 @@
 - **What does the post's logger write?** The spec gives no formats. Here both input and output are
   lines of text, and time is a sample number that goes up by one with each row. It matters if:
   - Sensors take turns, and never share a row. They can't agree, so no event ever starts.
-  - A dead sensor is written as something like `NaN`. Each such line is skipped, with the other
-    sensors' samples, and the link hears nothing until a good line comes.
   - Lines end in CR alone. That's one endless line, so nothing is sent and memory grows. If it
     begins with `#`, it isn't even reported. A limit on a line's length would catch a live stream.
 

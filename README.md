@@ -8,8 +8,8 @@ each line as soon as it's decided, so it can sit between the logger and the radi
 
 ## Example
 Each line of input is a sample number, which goes up by one, and then an integer for each sensor, or
-`-` if that sensor gave nothing. Lines end in LF or CR LF. The windows here are tiny, to fit a
-tremor into a few rows.
+`-` if that sensor gave nothing. `NaN`, in any mix of capitals, means the same, and is copied as `-`.
+Lines end in LF or CR LF. The windows here are tiny, to fit a tremor into a few rows.
 
 ```sh
 tmp/keep-the-shaking --sensors 2 --short 1 --long 3 --lead 2 --tail 1 <<END

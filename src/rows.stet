@@ -50,7 +50,7 @@ fn parse_sample(word: [u8]) -> Int? {
     if spells_sample(word, sample) { succeeds and result == sample }
   }
 
-  if word == "-".bytes { return none }
+  if word == "-".bytes or word.equals_no_case_ascii("NaN") { return none }
   some(word.to_int() else fail Damage.bad_sample)
 }
 

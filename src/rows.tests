@@ -14,6 +14,14 @@ expect parse(['1', ' ', 0xff], 1) fails :bad_sample
 expect parse("1 5", 2) fails :too_few
 expect parse("1 5 6 7", 2) fails :too_many
 
+expect parse("7 NaN 5 nAN", 3)?.line() == "7 - 5 -"
+expect parse("NaN 5", 1) fails :bad_time
+
+test "no other word is a missing sample" {
+  word = each("-NaN", "+nan", "NaNs", "Na", "inf", "null")
+  expect parse("7 {word}", 1) fails :bad_sample
+}
+
 test "a row's line reads back as the same row" (row: Row) {
   expect parse(row.line(), row.samples.size) == row
 }
