@@ -1,16 +1,5 @@
 # Notes
 
-## Open questions
-- **Who has to settle?** The spec says "until they settle". Here an event winds down once too few
-  sensors are left to agree, so that one sensor that the quake broke can't hold the link for good.
-  The cost is that if one of two shaking sensors fails while a third is calm, the rest of the tremor
-  is only summarized.
-- **What does the post's logger write?** The spec gives no formats. Here both input and output are
-  lines of text, and time is a sample number that goes up by one with each row. It matters if:
-  - Sensors take turns, and never share a row. They can't agree, so no event ever starts.
-  - Lines end in CR alone. That's one endless line, so nothing is sent and memory grows. If it
-    begins with `#`, it isn't even reported. A limit on a line's length would catch a live stream.
-
 ## Rules that always hold
 1. Every sample of an undamaged line is either copied exactly or counted in one summary, in the
    order that it arrived. Nothing from a line without an ending is ever sent.

@@ -71,8 +71,9 @@ suit 100 samples a second.
 
 A sensor's *settling level* is `--off` times the larger of its background and `--floor`. Nothing is
 learned during an event. Outside one, once a sensor has learned `--long` samples:
-- A sample that equals each of its previous `--short` samples leaves the background unchanged, so
-  that a flat spell can't wear it down. Gaps, rewinds, missing samples and events don't break the run.
+- A sample that equals each of that sensor's previous `--short` samples leaves its background
+  unchanged, so that a flat spell can't wear it down. Gaps, rewinds, missing samples and events
+  don't break such a run.
 - Otherwise, if its recent level, counting the new sample, is at or above its settling level, the
   background averages in that level in place of the sample's shaking. So a tremor or a large glitch
   only lifts it slowly.
@@ -91,10 +92,28 @@ Anything after the input's last LF is one damaged line, even if it's only spaces
 it may have been cut short. So is a whole input that has no LF, unless it's empty. To follow a file
 that the logger is still writing, pipe it in, as with `tail -n +1 -f`.
 
+## Limits
+- An event has no longest length. If enough sensors turn noisier for good, or the only one that's
+  left stays noisy, it lasts until the filter is restarted.
+- A slow enough tremor is learned as background. At the defaults, one that takes 4 minutes to grow
+  to 30 times the noise gives no event.
+- So is a glitch or a flat spell within a sensor's first `--long` samples. The glitch can then hide
+  a quake, and the noise after the flat spell can start an event that never ends.
+- A sensor that turns noisy alone stays raised until its background catches up, which at the
+  defaults takes about 3 minutes for 30 times the noise. Meanwhile a knock on another can start an
+  event.
+- An event winds down once too few sensors vote, unless they're all that are left. So if one of two
+  shaking sensors dies while a third is calm, the tremor is only summarized after the tail.
+- Sensors have to share a row to agree. If they take turns, no event starts.
+- Any word but `-` or `NaN` in place of a sample damages the line, and the other sensors' samples
+  on it are skipped too.
+- CR alone doesn't end a line. Such input is held in memory until it ends, and none of it is sent.
+
 ## What's proved, and what's tested
 Proved of the command, unless a write fails or the program is killed:
 - It reads until the input ends, a read fails or a signal stops it. A line that spells a row is
-  always read as that row, and no other line gives one.
+  always read as that row once its LF has come. No other line gives one, and nor does a line with
+  no ending.
 - However the reading ends, each row is either copied exactly or counted in one summary, in order.
   Each gap or rewind is stated exactly, in its place. Nothing is left unsent.
 - A summary covers consecutive rows, and has each sensor's true minimum, maximum and count.
@@ -103,7 +122,13 @@ Proved of the command, unless a write fails or the program is killed:
 
 Proved of that filter, for every row that it's given:
 - Each sensor is judged on its own sample. Its center and its recent and background levels are the
-  moving averages described above, to within a rounding of 2^-32 counts at each step.
+  moving averages described above, to within a rounding of 2^-32 counts at each step. That includes
+  the settling level, and that the rest of a flat spell leaves the background unchanged.
+- Once a sensor has its background, no sample, however large, counts in it for more than the
+  settling level. The exception is one that leaves the recent level below that, which can count for
+  up to `--short` times as much.
+- Outside an event, while such a sensor's recent level is at or above its settling level, its
+  background rises with every sample that isn't in the rest of a flat spell.
 - A sensor that has its background rises at exactly `--on`, and then votes down to exactly `--off`,
   in an event or outside one. Outside one, it has to rise afresh after a long silence.
 - An event starts exactly when enough sensors vote for it. If `--agree` is above 1, at least two
@@ -120,7 +145,7 @@ Proved of that filter, for every row that it's given:
   line when it ends.
 
 These rules are about levels and votes. It isn't proved that every tremor raises a sensor, or that
-every event ends, and NOTES.md has cases where they don't.
+every event ends, and the limits above have cases where they don't.
 
 No index, overflow or contract in this program's own code can fail, short of counting 2^56 lines.
 Two panics that no run should reach are checked at run time: a summary of 2^63 rows, and an empty
@@ -130,6 +155,8 @@ the length of a line.
 The proofs begin at the lines and options that Stet's library hands over, and end at the bytes that
 it's asked to write. These are only tested:
 - which input is opened, the options' defaults and limits, messages and exit codes
+- that a last line with no ending is reported
+- that a sensor that turns noisier by itself does settle in the end
 - that a signal stops the reading, and that the link then gets 30 seconds
 - that output doesn't wait for more input, and that a slow link is waited for
 - the length of summaries, and where `event` and `settled` stand among the other lines
