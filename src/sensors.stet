@@ -99,7 +99,9 @@ fn Sensor.baseline(self, tuning: Tuning) -> Level {
 fn Sensor.has_reached(self, ratio: Ratio, tuning: Tuning) -> Bool {
   claim result == (@learned >= tuning.long and @is_reached_by(@recent, ratio, tuning))
 
-  @learned >= tuning.long and @recent * 100 / @baseline(tuning) >= ratio.units
+  // A product that overflows is beyond any recent level.
+  hundredths = @baseline(tuning).checked_mul(ratio.units) else return false
+  @learned >= tuning.long and @recent * 100 >= hundredths
 }
 
 // Counts the latest row in the background, which is a plain mean until it has `long` samples.
