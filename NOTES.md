@@ -12,6 +12,10 @@
    on the settling level allows, and the rest of a flat spell after its first `--short` samples
    never lowers it.
 8. Outside an event, a sensor that turns steadily noisier by itself still settles in the end.
+9. Unpacking a run's packed output gives, byte for byte, what that run would write without `--pack`.
+10. Nothing from a damaged packed line is ever written, and every good one unpacks in full, whatever
+    was lost around it.
+11. Lines lost between two good lines of one run are always stated, with their exact count.
 
 ## Other rules
 - Blank lines, and lines that begin with `#`, are ignored. Spaces or tabs separate the numbers.
@@ -35,3 +39,13 @@
 - Nothing is saved between runs. After a restart, the first `--long` rows can't start an event.
 - While the link takes nothing, the filter stops reading and waits, for as long as it takes.
 - After a signal to stop, the link gets 30 seconds to take what's held. A power cut loses it.
+- A row with no samples during an event can't join a block, so it sends the block at once, though
+  its own summary comes later. A damaged line of input doesn't send it.
+- A packed line's NUMBER is digits alone, and fits in a signed 64-bit integer. Its BODY isn't empty.
+  So a line of spaces is damaged, and so is one that begins with `#` or a byte-order mark.
+- A body is a block if it's `rows`, or begins with `rows` and a space. One space separates its parts,
+  and any more damage it.
+- A block's FIRST may be spelled as any time in the filter's input may, and a difference may have
+  more digits than it needs. `--pack` never writes either.
+- A repeat of the last good line is ignored whichever ending it has, and even after damaged lines.
+- `--unpack` refuses a filter option even if it's given its default value.
