@@ -11,6 +11,7 @@ import ./filter { Filter }
 import ./packing { last_time, recording }
 import ./records { Record, facts, written }
 import ./rows { Count, Positive, Row }
+import ./sender { Sender }
 import ./sensors { Ratio, Tuning }
 
 const program: Literal = "keep-the-shaking"
@@ -32,6 +33,7 @@ data Options {
   lead: Count = 1000,        // how many rows to copy before an event
   tail: Count = 1000,        // how many rows to copy after the sensors settle
   summary: Positive = 1000,  // the most rows that one summary covers
+  pack: Positive? = none,    // number and check each line, and copy rows in blocks of this many
 }
   where agree <= sensors, "--agree is more than --sensors, so no event could start",
     short < long, "--short has to be less than --long",
@@ -54,15 +56,13 @@ table Outcome   | exit_code: u8 {
 
 type WriteFailed { error: io.Error }
 
-fn send(ready: [Record]) {
-  claim if succeeds { io.printed() == written(ready) }
+fn send(lines: [u8]) {
+  claim if succeeds { io.printed() == lines }
 
-  if ready.is_empty() { return }
-  var text = ""
-  for record in ready { text.add("{record.line()}\n") }
+  if lines.is_empty() { return }
 
-  // A signal stops the reading only, since these records are no longer held anywhere else.
-  tasks.uncanceled(forever, () => io.write_stdout(text)) catch error { fail WriteFailed { error } }
+  // A signal stops the reading only, since these lines are no longer held anywhere else.
+  tasks.uncanceled(forever, () => io.write_stdout(lines)) catch error { fail WriteFailed { error } }
 }
 
 // Reads until a whole line is buffered, or returns false if the input ends first. `read_line` alone
@@ -86,10 +86,15 @@ fn wait_for_line(edit reader: io.Reader) -> Bool {
 
 // A damaged line is reported and skipped, since nobody is at the post to restart the filter.
 // If a read fails, `ready` has any records that are still to be sent.
-fn feed(edit filter: Filter, edit ready: List<Record>, options: Options) -> Outcome {
+fn feed(
+  edit filter: Filter,
+  edit ready: List<Record>,
+  edit sender: Sender,
+  options: Options,
+) -> Outcome {
   proved require ready == [] and filter.held() == [] and filter.previous is none
   proved require filter.detector.sensors == []
-  claim if succeeds or fails io.Error(_) {
+  claim if options.pack is none and (succeeds or fails io.Error(_)) {
     io.printed() is some(out) and out + written(ready) == written(records_made())
   }
 
@@ -97,7 +102,7 @@ fn feed(edit filter: Filter, edit ready: List<Record>, options: Options) -> Outc
   claim facts(records_made()) + filter.held() == recording(rows_read())
 
   var reader = io.reader_or_stdin(options.file?.path())
-  var outcome = Outcome.complete, line_number = 0
+  var outcome = Outcome.complete, line_number = 0, is_copying = false
   while wait_for_line(edit reader) and reader.read_line() is some(line) {
     invariant io.printed() is some(out) and out + written(ready) == written(records_made())
     invariant facts(records_made()) + filter.held() == recording(rows_read())
@@ -119,6 +124,9 @@ fn feed(edit filter: Filter, edit ready: List<Record>, options: Options) -> Outc
       proof packing.recording_grows(earlier, row)
       decided = filter.push(row)
       prove records_made() == made + decided
+
+      // A row that isn't copied ends the block now, though its own summary may come much later.
+      is_copying = decided.last() is some(:row(_))
       ready.append(decided)
     } else {
       prove rows_read() == earlier and records_made() == made
@@ -129,7 +137,7 @@ fn feed(edit filter: Filter, edit ready: List<Record>, options: Options) -> Outc
     prove io.printed() is some(out) and out + written(ready) == written(records_made())
 
     // The next read may wait, and what's ready mustn't wait with it.
-    if not reader.buffered().has('\n') { send(replace(edit ready, [])) }
+    if not reader.buffered().has('\n') { send(sender.lines(replace(edit ready, []), is_copying)) }
   }
 
   // Whatever follows the last LF may have been cut in the middle of a number.
@@ -165,16 +173,15 @@ fn run(options: Options) -> Outcome {
   claim before io.Reader.read_line(reader, _) { reader.buffered().has('\n') }
 
   // Unless a write fails, the output is the filter's records, and they account for every row.
-  claim if succeeds {
-    io.printed() == written(records_made()) and facts(records_made()) == recording(rows_read())
-  }
+  claim if succeeds and options.pack is none { io.printed() == written(records_made()) }
+  claim if succeeds { facts(records_made()) == recording(rows_read()) }
 
   // One filter, set up as the options say, takes them all.
   claim Filter.new.calls.size == 1
   claim before Filter.new(rules, lead, summary) { options.are_followed_by(rules, lead, summary) }
 
-  var filter = options.filter(), ready = List<Record>()
-  outcome = feed(edit filter, edit ready, options) catch io.Error(error) {
+  var filter = options.filter(), ready = List<Record>(), sender = Sender(options.pack)
+  outcome = feed(edit filter, edit ready, edit sender, options) catch io.Error(error) {
     if error.reason is :canceled {
       Outcome.stopped
     } else {
@@ -187,11 +194,11 @@ fn run(options: Options) -> Outcome {
   spec made = records_made()
   spec sent = io.printed() else []
   prove io.printed() == sent and sent + written(ready) == written(made)
-  send(ready)
+  send(sender.lines(ready, is_copying: false))
   prove io.printed() == sent + written(ready)
   prove io.printed() == written(made)
   rest = filter.finish()
-  send(rest)
+  send(sender.lines(rest, is_copying: false))
   prove io.printed() == written(made) + written(rest)
   prove records_made() == made + rest
   outcome
