@@ -9,6 +9,7 @@ import tasks
 import ./detector { Rules }
 import ./filter { Filter }
 import ./packing { last_time, recording }
+import ./receiver { Receiver }
 import ./records { Record, facts, written }
 import ./rows { Count, Positive, Row }
 import ./sender { Sender }
@@ -23,7 +24,7 @@ const stop_grace = 30s
 // Each line of input is a sample number and then one integer, or -, for each sensor.
 data Options {
   file: cli.FileOrDash?,     // the recording, or else standard input
-  sensors: Positive,         // how many samples each row has
+  sensors: Positive?,        // how many samples each row has, which is needed unless unpacking
   agree: Positive = 2,       // how many sensors have to rise together to start an event
   short: Positive = 100,     // how many samples the recent shaking averages over
   long: Positive = 3000,     // how many samples the background averages over
@@ -34,12 +35,24 @@ data Options {
   tail: Count = 1000,        // how many rows to copy after the sensors settle
   summary: Positive = 1000,  // the most rows that one summary covers
   pack: Positive? = none,    // number and check each line, and copy rows in blocks of this many
+  unpack: Bool = false,      // turn packed lines back into plain ones, and take no other option
 }
-  where agree <= sensors, "--agree is more than --sensors, so no event could start",
+  where if sensors is some(count) { agree <= count },
+    "--agree is more than --sensors, so no event could start",
     short < long, "--short has to be less than --long",
     off <= on, "--off is above --on"
 
 Options is cli.Cli { file as "FILE", on as "--on RATIO", off as "--off RATIO" }
+
+// Options can't tell a default from the same value when it's given, so this looks at the arguments.
+fn option_besides_unpack() -> Text? {
+  for argument in Env.args() {
+    if argument == "--" { break }
+    if argument.starts_with("--") and argument != "--unpack" { return argument.cut('=').0 }
+  }
+
+  none
+}
 
 fn Options.filter(self) -> Filter {
   tuning = Tuning { short: @short, long: @long, on: @on, off: @off, floor: @floor }
@@ -49,6 +62,7 @@ fn Options.filter(self) -> Filter {
 table Outcome   | exit_code: u8 {
   complete      | 0
   damaged_lines | 1
+  lost_lines    | 1
   read_failed   | 2
   write_failed  | 3
   stopped       | 0  // The program then ends by the signal that stopped it.
@@ -63,6 +77,17 @@ fn send(lines: [u8]) {
 
   // A signal stops the reading only, since these lines are no longer held anywhere else.
   tasks.uncanceled(forever, () => io.write_stdout(lines)) catch error { fail WriteFailed { error } }
+}
+
+fn report_skipped(line_number: Int, reason: LogLine) -> Outcome {
+  Log.line("{program}: skipped line {line_number}: {reason}")
+  :damaged_lines
+}
+
+fn report_read_error(error: io.Error) -> Outcome {
+  if error.reason is :canceled { return :stopped }
+  Log.line("{program}: {error}")
+  :read_failed
 }
 
 // Reads until a whole line is buffered, or returns false if the input ends first. `read_line` alone
@@ -91,6 +116,7 @@ fn feed(
   edit ready: List<Record>,
   edit sender: Sender,
   options: Options,
+  sensors: Positive,
 ) -> Outcome {
   proved require ready == [] and filter.held() == [] and filter.previous is none
   proved require filter.detector.sensors == []
@@ -107,15 +133,14 @@ fn feed(
     invariant io.printed() is some(out) and out + written(ready) == written(records_made())
     invariant facts(records_made()) + filter.held() == recording(rows_read())
     invariant rows.parse.calls.size == lines_read()
-    invariant filter.detector.sensors.size <= options.sensors
+    invariant filter.detector.sensors.size <= sensors
     invariant filter.previous == last_time(rows_read())
 
     spec earlier = rows_read()
     spec made = records_made()
     line_number += 1
-    parsed = rows.parse(line, options.sensors) catch damage {
-      Log.line("{program}: skipped line {line_number}: {damage.message}")
-      outcome = :damaged_lines
+    parsed = rows.parse(line, sensors) catch damage {
+      outcome = report_skipped(line_number, damage.message)
       none
     }
 
@@ -143,19 +168,18 @@ fn feed(
   // Whatever follows the last LF may have been cut in the middle of a number.
   if not reader.buffered().is_empty() {
     line_number += 1
-    Log.line("{program}: skipped line {line_number}: it has no line ending")
-    outcome = :damaged_lines
+    outcome = report_skipped(line_number, "it has no line ending")
   }
 
   outcome
 }
 
 // However the input ends, all that the filter holds is sent.
-fn run(options: Options) -> Outcome {
+fn run(options: Options, sensors: Positive) -> Outcome {
   // Each line that's read is parsed once, and the reading goes on until the input ends or fails.
   claim rows.parse.calls.size == lines_read()
-  claim before rows.parse(line, sensors) {
-    sensors == options.sensors
+  claim before rows.parse(line, expected) {
+    expected == sensors
       and rows.parse.calls.size == lines_read() - 1
       and last io.Reader.read_line returned some(read)
       and read == line
@@ -181,13 +205,8 @@ fn run(options: Options) -> Outcome {
   claim before Filter.new(rules, lead, summary) { options.are_followed_by(rules, lead, summary) }
 
   var filter = options.filter(), ready = List<Record>(), sender = Sender(options.pack)
-  outcome = feed(edit filter, edit ready, edit sender, options) catch io.Error(error) {
-    if error.reason is :canceled {
-      Outcome.stopped
-    } else {
-      Log.line("{program}: {error}")
-      Outcome.read_failed
-    }
+  outcome = feed(edit filter, edit ready, edit sender, options, sensors) catch io.Error(error) {
+    report_read_error(error)
   }
 
   // The proof is slow without these steps, which follow the output through each of the two writes.
@@ -204,14 +223,34 @@ fn run(options: Options) -> Outcome {
   outcome
 }
 
-fn main() -> u8 {
-  claim before run(given) {
-    any cli.read<Options>(_, _, _, _, _) returned options { identical(given, options) }
+// Each line's plain lines are written before the next is read, so nothing is ever held.
+fn unpack(options: Options) -> Outcome {
+  var reader = io.reader_or_stdin(options.file?.path()), receiver = Receiver()
+  var outcome = Outcome.complete, line_number = 0
+
+  // `read_line` would drop a byte-order mark, which no check covers.
+  while wait_for_line(edit reader) and reader.read_until('\n') is some(line) {
+    line_number += 1
+    plain = receiver.receive(line.strip_suffix("\r") else line) catch damage {
+      outcome = report_skipped(line_number, damage.message)
+      continue
+    }
+
+    send(plain)
   }
 
-  options = cli.read<Options>(program) catch e { return cli.report(e) }
+  if not reader.buffered().is_empty() {
+    line_number += 1
+    outcome = report_skipped(line_number, "it has no line ending")
+  }
+
+  if receiver.has_lost_lines { :lost_lines } else { outcome }
+}
+
+// Both ends stop in the same ways. Returns the exit code.
+fn until_stopped(work: fn() -> Outcome fails WriteFailed) -> u8 {
   (outcome, received) = sockets.until_signal([:int, :term, :hup], stop_grace, () => {
-    run(options) catch failure {
+    work() catch failure {
       Log.line("{program}: output was lost: {failure.error}")
       Outcome.write_failed
     }
@@ -219,6 +258,26 @@ fn main() -> u8 {
 
   if received is some(signal) { Signals.exit_with_signal(signal) }
   outcome.exit_code
+}
+
+fn main() -> u8 {
+  claim before run(given, sensors) {
+    any cli.read<Options>(_, _, _, _, _) returned options {
+      identical(given, options) and options.sensors == sensors
+    }
+  }
+
+  options = cli.read<Options>(program) catch e { return cli.report(e) }
+  if options.unpack {
+    if option_besides_unpack() is some(name) {
+      return cli.report(cli.invalid(program, "--unpack can't be used with {name}"))
+    }
+
+    until_stopped(() => unpack(options) catch io.Error(error) { report_read_error(error) })
+  } else {
+    sensors = options.sensors else return cli.report(cli.invalid(program, "--sensors is needed"))
+    until_stopped(() => run(options, sensors))
+  }
 }
 
 // What the claims say has happened so far.

@@ -630,3 +630,160 @@ test "a failed read sends an unfinished block" with scenarios {
     expect ended.exit_code == 2 and ended.stdout == packed_onset + onset_block
   })
 }
+
+fn expect_unpacked(input: Str, expected: CommandResult) {
+  with_tool(() => {
+    expect run_command("--unpack", input: input) == expected
+    expect run_command("--unpack -", input: input) == expected
+    scenarios.write_file("packed", input)
+    expect run_command("packed --unpack") == expected
+  })
+}
+
+test "--unpack gives the plain lines, and a restart alone is fine" with scenarios {
+  stdout = """
+    quiet 0 4 0..70/5 100..101/5
+    event 9 sensors 1 2
+    gap 5 6
+    7 1 101
+    8 0 100
+    9 500 40
+    10 -500 160
+    11 -500 160
+    settled 12
+    quiet 12 13 -500..-499/2 160..160/1
+    restart
+    quiet 9223372036854775803 9223372036854775804 0..0/2 0..0/2
+    event 9223372036854775805 sensors 1 2
+    9223372036854775805 9223372036854775807 -9223372036854775808
+    9223372036854775806 -9223372036854775808 9223372036854775807
+    9223372036854775807 9223372036854775807 -9223372036854775808
+
+    """
+  expect_unpacked(packed_tremor + packed_extremes, CommandResult { stdout })
+}
+
+test "--unpack ignores repeats and empty lines, and skips changed and cut ones" with scenarios {
+  input = """
+    0 quiet 0 4 0..70/5 100..101/5 c744f6e0
+    1 event 9 sensors 1 2 76d34d06\r
+    1 event 9 sensors 1 2 76d34d06
+
+    3 rows 7 C@g^ iE@vB e0bac9b8
+    4 rows 10 f^? _I? 0f9c9b2a
+    5 settled 12 e613de14
+    6 quiet 12 13 -500..-499/2 160..160/1 76489f92
+    """
+  stdout = """
+    quiet 0 4 0..70/5 100..101/5
+    event 9 sensors 1 2
+    lost 2
+    10 -500 160
+    11 -500 160
+    settled 12
+
+    """
+  stderr = """
+    keep-the-shaking: skipped line 5: its check is wrong
+    keep-the-shaking: skipped line 8: it has no line ending
+
+    """
+  expect_unpacked(input, CommandResult { exit_code: 1, stdout, stderr })
+}
+
+test "--unpack counts the lines lost from the start of each run" with scenarios {
+  input = "4 rows 10 f^? _I? 0f9c9b2a\n5 settled 12 e613de14\n2 quiet 20 29 0..1/10 - 04a2fcab\n"
+  stdout = "lost 4\n10 -500 160\n11 -500 160\nsettled 12\nrestart\nlost 2\nquiet 20 29 0..1/10 -\n"
+  expect_unpacked(input, CommandResult { exit_code: 1, stdout })
+}
+
+test "--unpack uses nothing from a malformed block, even if its check is right" with scenarios {
+  input = """
+    0 rows 5 AA A bce7f178
+    1 rows 7 A_ 381f75b3
+    2 rows 9223372036854775807 AA 2a6aae85
+    3 rows 9 }~~~~~~~~~~~NA ef64740e
+    4 rows 20 A-@_@ --?- a684a780
+
+    """
+  stdout = "lost 4\n20 1 -\n21 - -\n22 0 0\n23 16 -\n"
+  stderr = [1, 2, 3, 4]
+    .map(number => "keep-the-shaking: skipped line {number}: its block of rows is malformed\n")
+    .join("")
+  expect_unpacked(input, CommandResult { exit_code: 1, stdout, stderr })
+}
+
+test "a damaged packed line gives exit code 1, even if none is lost" with scenarios {
+  stderr = "keep-the-shaking: skipped line 2: it isn't a number, a body and a check\n"
+  line = each(" ", "# post", "\r\r")
+  expect_unpacked("\r\n{line}\n", CommandResult { exit_code: 1, stderr })
+}
+
+test "--unpack refuses every other option, even at its default" with scenarios {
+  (name, value) = each(
+    ("--pack", 3),
+    ("--sensors", 2),
+    ("--agree", 2),
+    ("--short", 100),
+    ("--long", 3000),
+    ("--on", 4),
+    ("--off", 2),
+    ("--floor", 1),
+    ("--lead", 1000),
+    ("--tail", 1000),
+    ("--summary", 1000),
+  )
+
+  with_tool(() => {
+    arguments = each("--unpack {name} {value}", "{name}={value} --unpack")
+    refused = run_command(arguments, input: "0 quiet 0 4 0..70/5 100..101/5 c744f6e0\n")
+    expect refused.exit_code == 2 and refused.stdout == ""
+    expect refused.stderr.contains("--unpack can't be used with {name}")
+  })
+}
+
+test "after --, --unpack is a file's name" with scenarios {
+  with_tool(() => {
+    scenarios.write_file("--unpack", "0 1 2\n")
+    expect run_command("--sensors 2 -- --unpack")
+      == CommandResult { stdout: "quiet 0 0 1..1/1 2..2/1\n" }
+  })
+}
+
+const plain_onset = "quiet 0 1 0..0/2 0..0/2\nevent 2 sensors 1 2\n"
+
+test "--unpack doesn't wait for more input, and a signal drops half a line" with scenarios {
+  with_tool(() => {
+    process = start_command("--unpack")
+    process.type_text(packed_onset + onset_block.trim_end())
+    expect process.wait_for_exit(1s) is none
+    expect process.stdout() == plain_onset
+
+    (signal, exit_code) = each((unix.SignalKind.term, 143), (:int, 130), (:hup, 129))
+    process.signal(signal)
+    expect process.wait_for_exit(1s) == exit_code
+    expect process.stdout() == plain_onset and process.stderr() == ""
+  })
+}
+
+test "--unpack reports a failed read or a missing file" with scenarios {
+  scenarios.run(() => main_failing_after(packed_onset + "2 rows"), autostart: false, () => {
+    expect run_command("--unpack") == CommandResult {
+      exit_code: 2,
+      stdout: plain_onset,
+      stderr: "keep-the-shaking: \"standard input\": the system reported an error\n",
+    }
+
+    expect run_command("--unpack x").exit_code == 2
+  })
+}
+
+test "--unpack reports lost output" with scenarios {
+  with_tool(() => {
+    process = start_command("--unpack")
+    process.close_output()
+    process.type_text(packed_onset)
+    expect process.wait_for_exit(1m) == 3
+    expect process.stderr().starts_with("keep-the-shaking: output was lost: ")
+  })
+}
