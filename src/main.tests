@@ -313,10 +313,8 @@ fn arguments(settings: model.Settings) -> Text {
     + " --lead {settings.lead} --tail {tail} --summary {1 + settings.summary}"
 }
 
-test "every option has the effect that it has in the model" with scenarios {
-  var rng = random.new(each(1..=12))
-  rows = model.long_recording(edit rng)
-  settings = model.Settings {
+fn random_settings(edit rng: random.Rng) -> model.Settings {
+  model.Settings {
     short: rng.below(4),
     long: rng.below(4),
     on: rng.below(4),
@@ -327,7 +325,12 @@ test "every option has the effect that it has in the model" with scenarios {
     tail: rng.below(4),
     summary: rng.below(4),
   }
+}
 
+test "every option has the effect that it has in the model" with scenarios {
+  var rng = random.new(each(1..=12))
+  rows = model.long_recording(edit rng)
+  settings = random_settings(edit rng)
   input = rows.map(row => row.line()).join("\n") + "\n"
   expected = model.output(rows, settings).join("\n") + "\n"
   with_tool(() => {
@@ -785,5 +788,55 @@ test "--unpack reports lost output" with scenarios {
     process.type_text(packed_onset)
     expect process.wait_for_exit(1m) == 3
     expect process.stderr().starts_with("keep-the-shaking: output was lost: ")
+  })
+}
+
+fn with_endings(lines: [Text]) -> Text { lines.map(line => "{line}\n").join("") }
+
+test "packed output is the model's, and unpacks to the plain output" with scenarios {
+  var rng = random.new(each(1..=6))
+  rows_per_block = each(1, 2, 7, 1000)
+  rows = model.long_recording(edit rng)
+  settings = random_settings(edit rng)
+  input = with_endings(rows.map(row => row.line()))
+  plain = model.output(rows, settings)
+  packed = with_endings(model.packed(plain, rows_per_block).map(sent => sent.line))
+  with_tool(() => {
+    expect run_command("{arguments(settings)} --pack {rows_per_block}", input: input)
+      == CommandResult { stdout: packed }
+    expect run_command("--unpack", input: packed) == CommandResult { stdout: with_endings(plain) }
+  })
+}
+
+test "a bad radio costs only the lines that it spoils, and they're counted" with scenarios {
+  var rng = random.new(each(1..=12))
+  rows = model.long_recording(edit rng)
+  var heard = "", expected = List<Text>(), lost = 0, damaged = 0
+  for sent in model.packed(model.output(rows, random_settings(edit rng)), 5) {
+    at = 1 + rng.below(sent.line.size - 1)
+    (head, tail) = (sent.line[..at], sent.line[at + 1..])
+    (text, is_good) = match rng.below(9) {
+      0 => ("", false)
+      1 => ("{head}\n", false)
+      2 => ("{head}!{tail}\n", false)
+      3 => ("{sent.line}\r\n\n{sent.line}\n", true)
+      else => ("{sent.line}\n", true)
+    }
+
+    heard.add(text)
+    if is_good {
+      if lost > 0 { expected.push("lost {lost}") }
+      expected.extend(sent.plain)
+      lost = 0
+    } else {
+      lost += 1
+      if not text.is_empty() { damaged += 1 }
+    }
+  }
+
+  with_tool(() => {
+    ended = run_command("--unpack", input: heard)
+    expect ended.exit_code == 1 and ended.stdout == with_endings(expected)
+    expect ended.stderr.count("skipped") == damaged
   })
 }

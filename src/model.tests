@@ -1,4 +1,5 @@
 // A plain model of the filter, which sees the whole recording at once, and recordings to try it on.
+import crc
 import random
 import ./detector { Rules }
 import ./rows { Row }
@@ -209,4 +210,49 @@ pub fn output(rows: [Row], settings: Settings) -> List<Text> {
   }
 
   lines
+}
+
+fn model_word(samples: [Str]) -> Text {
+  var word = "", previous: i128 = 0
+  for sample in samples {
+    value = sample.to_int() else {
+      word.add("-")
+      continue
+    }
+
+    var code = 2 * (value - previous).abs() - (if value < previous { 1 } else { 0 })
+    previous = value
+    loop {
+      word.push_char(Char(u8(code % 32 + 63 + (if code >= 32 { 32 } else { 0 }))))
+      code /= 32
+      if code == 0 { break }
+    }
+  }
+
+  word
+}
+
+fn is_copied_row(line: Str) -> Bool { line[0].is_digit() }
+
+// A line that --pack writes, and the plain lines that it stands for.
+pub data Packed { line: Text, plain: List<Text> }
+
+// It works from the plain output's text.
+pub fn packed(plain: [Text], rows_per_block: Size) -> List<Packed> {
+  var all = List<Packed>()
+  for run in plain.chunks_by(line => is_copied_row(line)) {
+    for lines in run.chunks(if is_copied_row(run[0]) { rows_per_block } else { 1 }) {
+      var body = copy lines[0]
+      if is_copied_row(lines[0]) {
+        cells = lines.map(line => line.words().list())
+        body = "rows {cells[0][0]}"
+        for at in 1..cells[0].size { body.add(" {model_word(cells.map(row => row[at]))}") }
+      }
+
+      checked = "{all.size} {body}"
+      all.push(Packed { line: "{checked} {Int(crc.crc32(0, checked)).hex(8)}", plain: copy lines })
+    }
+  }
+
+  all
 }

@@ -5,6 +5,7 @@ import math
 import os
 import random
 import subprocess
+import zlib
 
 START = 179_921_000_000
 ROWS = 3 * 3600 * 100
@@ -40,6 +41,12 @@ def range_text(samples):
     return f"{min(values)}..{max(values)}/{len(values)}" if values else "-"
 
 
+def run(arguments, text):
+    return subprocess.run(
+        [os.environ["PROGRAM"], *arguments], input=text, stdout=subprocess.PIPE, text=True, check=True
+    ).stdout
+
+
 random.seed(1)
 rows = {
     START + tick: [sample(tick, sensor) for sensor in range(3)]
@@ -47,10 +54,7 @@ rows = {
     if tick not in OUTAGE and tick not in DROPOUT
 }
 recording = "".join(row_line(time, samples) + "\n" for time, samples in rows.items())
-output = subprocess.run(
-    [os.environ["PROGRAM"], "--sensors", "3"],
-    input=recording, stdout=subprocess.PIPE, text=True, check=True,
-).stdout
+output = run(["--sensors", "3"], recording)
 
 # The lines have to cover each time once, in order.
 due, copied, marks, summaries = START, set(), [], []
@@ -88,3 +92,12 @@ assert TREMOR.stop + 1000 <= tremor_end < TREMOR.stop + 1500, marks
 assert copied == {
     *range(quake_start - 1000, quake_end), *range(tremor_start - 1000, tremor_end)
 } - set(DROPOUT)
+
+# Packed, the same run takes far fewer bytes and unpacks exactly, even with blocks of any length.
+for rows_per_block in (100, 2**63 - 1):
+    packed = run(["--sensors", "3", "--pack", str(rows_per_block)], recording)
+    assert len(packed) < len(output) / 4, (len(packed), len(output))
+    for number, line in enumerate(packed.splitlines()):
+        checked, check = line.rsplit(" ", 1)
+        assert checked.startswith(f"{number} ") and check == f"{zlib.crc32(checked.encode()):08x}"
+    assert run(["--unpack"], packed) == output
