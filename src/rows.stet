@@ -68,7 +68,7 @@ pub fn Row.line(self) -> Text {
 
 pub spec fn Row.written(self) -> [u8] { signed_decimal(@time) + written_samples(@samples) }
 
-spec fn written_samples(samples: [Int?]) -> [u8] {
+pub spec fn written_samples(samples: [Int?]) -> [u8] {
   samples.flat_map(sample => " ".bytes + written_sample(sample))
 }
 

@@ -29,12 +29,15 @@ fn plain_lines(ready: [Record]) -> Text {
 }
 
 fn Sender.pack(edit self, record: Record, rows_per_block: Positive) -> List<u8> {
-  if record is :row(row) { return @pack_row(row, rows_per_block) }
+  // A block needs a word. The command's rows always have a sensor.
+  if record is :row(row) and row.samples.size > 0 { return @pack_row(row, rows_per_block) }
   closed = @close()
   closed + @frame(record.line())
 }
 
 fn Sender.pack_row(edit self, row: Row, rows_per_block: Positive) -> List<u8> {
+  proved require row.samples.size > 0
+
   var lines = List<u8>()
   if edit @open is some(block) and block.is_followed_by(row) {
     block.add(row)
