@@ -79,7 +79,7 @@ pub spec fn written(records: [Record]) -> [u8] {
   records.flat_map(record => record.written() + "\n".bytes)
 }
 
-spec fn Record.written(self) -> [u8] {
+pub spec fn Record.written(self) -> [u8] {
   match self {
     :row(row) => row.written()
     :quiet(summary) => summary.written()
