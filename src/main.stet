@@ -9,10 +9,10 @@ import tasks
 import ./detector { Rules }
 import ./filter { Filter }
 import ./packing { last_time, recording }
-import ./receiver { Receiver }
+import ./receiver { Receiver, received, without_cr }
 import ./records { Record, facts, written }
 import ./rows { Count, Positive, Row }
-import ./sender { Sender }
+import ./sender { Sender, unpacks_to }
 import ./sensors { Ratio, Tuning }
 
 const program: Literal = "keep-the-shaking"
@@ -120,8 +120,10 @@ fn feed(
 ) -> Outcome {
   proved require ready == [] and filter.held() == [] and filter.previous is none
   proved require filter.detector.sensors == []
-  claim if options.pack is none and (succeeds or fails io.Error(_)) {
-    io.printed() is some(out) and out + written(ready) == written(records_made())
+  proved require sender.sent == [] and sender.taken() == []
+  claim sender.rows_per_block == old sender.rows_per_block
+  claim if succeeds or fails io.Error(_) {
+    io.printed() == sender.sent and sender.taken() + written(ready) == written(records_made())
   }
 
   claim rows.parse.calls.size == lines_read()
@@ -130,7 +132,8 @@ fn feed(
   var reader = io.reader_or_stdin(options.file?.path())
   var outcome = Outcome.complete, line_number = 0, is_copying = false
   while wait_for_line(edit reader) and reader.read_line() is some(line) {
-    invariant io.printed() is some(out) and out + written(ready) == written(records_made())
+    invariant io.printed() == sender.sent and sender.rows_per_block == old sender.rows_per_block
+    invariant sender.taken() + written(ready) == written(records_made())
     invariant facts(records_made()) + filter.held() == recording(rows_read())
     invariant rows.parse.calls.size == lines_read()
     invariant filter.detector.sensors.size <= sensors
@@ -159,7 +162,7 @@ fn feed(
 
     // Both accounts balance here too, in case the write fails.
     prove facts(records_made()) + filter.held() == recording(rows_read())
-    prove io.printed() is some(out) and out + written(ready) == written(records_made())
+    prove sender.taken() + written(ready) == written(records_made())
 
     // The next read may wait, and what's ready mustn't wait with it.
     if not reader.buffered().has('\n') { send(sender.lines(replace(edit ready, []), is_copying)) }
@@ -198,6 +201,10 @@ fn run(options: Options, sensors: Positive) -> Outcome {
 
   // Unless a write fails, the output is the filter's records, and they account for every row.
   claim if succeeds and options.pack is none { io.printed() == written(records_made()) }
+  claim if succeeds and options.pack is not none {
+    io.printed() is some(out) and unpacks_to(out, written(records_made()))
+  }
+
   claim if succeeds { facts(records_made()) == recording(rows_read()) }
 
   // One filter, set up as the options say, takes them all.
@@ -211,25 +218,42 @@ fn run(options: Options, sensors: Positive) -> Outcome {
 
   // The proof is slow without these steps, which follow the output through each of the two writes.
   spec made = records_made()
-  spec sent = io.printed() else []
-  prove io.printed() == sent and sent + written(ready) == written(made)
+  spec read_rows = rows_read()
+  prove facts(made) + filter.held() == recording(read_rows)
+  prove io.printed() == sender.sent and sender.taken() + written(ready) == written(made)
   send(sender.lines(ready, is_copying: false))
-  prove io.printed() == sent + written(ready)
-  prove io.printed() == written(made)
+  prove io.printed() == sender.sent and sender.taken() == written(made)
   rest = filter.finish()
   send(sender.lines(rest, is_copying: false))
-  prove io.printed() == written(made) + written(rest)
+  prove io.printed() == sender.sent and sender.plain == written(made) + written(rest)
   prove records_made() == made + rest
+  prove facts(made) + facts(rest) == recording(read_rows) and rows_read() == read_rows
+  prove facts(made + rest) == recording(read_rows)
   outcome
 }
 
 // Each line's plain lines are written before the next is read, so nothing is ever held.
 fn unpack(options: Options) -> Outcome {
+  // Unless a write fails, the output is what the rules give for the lines that were read.
+  claim if succeeds or fails io.Error(_) { io.printed() == received(packed_lines_read()).text }
+
+  // It reads until the input ends or fails, and never takes a line that has no ending.
+  claim if succeeds {
+    last wait_for_line returned false or last io.Reader.read_until returned none
+  }
+
+  claim before io.Reader.read_until(reader, ending, _) {
+    ending == '\n' and reader.buffered().has('\n')
+  }
+
   var reader = io.reader_or_stdin(options.file?.path()), receiver = Receiver()
   var outcome = Outcome.complete, line_number = 0
 
   // `read_line` would drop a byte-order mark, which no check covers.
   while wait_for_line(edit reader) and reader.read_until('\n') is some(line) {
+    invariant receiver.heard == packed_lines_read()
+      and io.printed() == received(receiver.heard).text
+
     line_number += 1
     plain = receiver.receive(line.strip_suffix("\r") else line) catch damage {
       outcome = report_skipped(line_number, damage.message)
@@ -249,14 +273,14 @@ fn unpack(options: Options) -> Outcome {
 
 // Both ends stop in the same ways. Returns the exit code.
 fn until_stopped(work: fn() -> Outcome fails WriteFailed) -> u8 {
-  (outcome, received) = sockets.until_signal([:int, :term, :hup], stop_grace, () => {
+  (outcome, stopped_by) = sockets.until_signal([:int, :term, :hup], stop_grace, () => {
     work() catch failure {
       Log.line("{program}: output was lost: {failure.error}")
       Outcome.write_failed
     }
   })
 
-  if received is some(signal) { Signals.exit_with_signal(signal) }
+  if stopped_by is some(signal) { Signals.exit_with_signal(signal) }
   outcome.exit_code
 }
 
@@ -284,6 +308,14 @@ fn main() -> u8 {
 
 spec fn lines_read() -> Int {
   io.Reader.read_line.calls.count(call => call.result is some(some(_)))
+}
+
+spec fn packed_lines_read() -> [List<u8>] {
+  io.Reader.read_until.calls.flat_map(call => if call.result is some(some(line)) {
+    [without_cr(line)]
+  } else {
+    []
+  })
 }
 
 spec fn rows_read() -> [Row] {
