@@ -68,6 +68,7 @@ suit 100 samples a second.
 | `--lead N` | 1000 | How many rows to copy before an event. |
 | `--tail N` | 1000 | How many rows to copy after the sensors settle. |
 | `--summary N` | 1000 | The most rows that one summary covers. |
+| `--pack N` | off | Packs the output for the radio, with up to this many copied rows in a line. |
 
 A sensor's *settling level* is `--off` times the larger of its background and `--floor`. Nothing is
 learned during an event. Outside one, once a sensor has learned `--long` samples:
@@ -92,6 +93,58 @@ Anything after the input's last LF is one damaged line, even if it's only spaces
 it may have been cut short. So is a whole input that has no LF, unless it's empty. To follow a file
 that the logger is still writing, pipe it in, as with `tail -n +1 -f`.
 
+## Packing for the radio
+At the post, `--pack N` changes only the output's form. Adding `--pack 3` to the example gives:
+```text
+0 quiet 0 4 0..70/5 100..101/5 c744f6e0
+1 event 9 sensors 1 2 76d34d06
+2 gap 5 6 b37fe989
+3 rows 7 A@g^ iE@vB e0bac9b8
+4 rows 10 f^? _I? 0f9c9b2a
+5 settled 12 e613de14
+6 quiet 12 13 -500..-499/2 160..160/1 76489f92
+```
+Each line is `NUMBER BODY CHECK`. NUMBER counts the run's lines from 0, and CHECK is gzip's CRC-32 of
+all that's before the last space. BODY is the plain line, except that each run of copied rows is cut
+into blocks of N, the last perhaps shorter. A block is sent once it's full, a row comes that can't
+join it, or the reading ends in any way.
+
+A block is `rows FIRST WORD…`, with its first row's time and a word for each sensor. In a word, `-` is
+a missing sample. For any other, D is the sample minus that sensor's previous one in the block, or
+minus 0 if there's none. The word has 2D, or −2D−1 if D is negative, in base 32, lowest digit first.
+Each digit is the ASCII character 63 above it, or 95 above for all but the last. So 1, missing, 0, 16
+is `A-@_@`.
+
+At the far end, `--unpack` reads a file or standard input, and writes the plain lines as each packed
+one arrives. It takes no other option. Here the radio has lost line 2, and changed a letter in line 3:
+```sh
+tmp/keep-the-shaking --unpack <<END
+0 quiet 0 4 0..70/5 100..101/5 c744f6e0
+1 event 9 sensors 1 2 76d34d06
+3 rows 7 C@g^ iE@vB e0bac9b8
+4 rows 10 f^? _I? 0f9c9b2a
+5 settled 12 e613de14
+END
+```
+```text
+quiet 0 4 0..70/5 100..101/5
+event 9 sensors 1 2
+lost 2
+10 -500 160
+11 -500 160
+settled 12
+```
+
+| Output line | Meaning |
+|-|-|
+| `lost COUNT` | This many packed lines are missing or were damaged. Each may have held a whole block. |
+| `restart` | The numbers went back, so the post has begun a new run. |
+
+Lines end in LF or CR LF. Empty ones are ignored, and so is an exact repeat of the last good one. A
+line with no ending, the wrong form, a wrong check or a malformed block is reported on standard error
+and skipped whole. The exit code is 1 if any line was damaged or lost, and a restart alone is fine.
+Failed reads, lost output and signals end it as they do the filter.
+
 ## Limits
 - An event has no longest length. If enough sensors turn noisier for good, or the only one that's
   left stays noisy, it lasts until the filter is restarted.
@@ -108,16 +161,23 @@ that the logger is still writing, pipe it in, as with `tail -n +1 -f`.
 - Any word but `-` or `NaN` in place of a sample damages the line, and the other sensors' samples
   on it are skipped too.
 - CR alone doesn't end a line. Such input is held in memory until it ends, and none of it is sent.
+- Packed lines that are lost at the end of a run can't be counted, since no later number shows them.
+- Losses can hide a restart. If the first line that's heard from the new run has a higher number than
+  the last from the old one, they look like one run, and any `lost` count is too low.
+- Stalled input holds an unfinished block, of up to N − 1 rows, for as long as the stall lasts. Both
+  ends hold a whole block in memory, at about 80 bytes a row for three sensors.
+- The check is for accidents. About one in 2^32 badly garbled lines passes it, and anyone can forge it.
 
 ## What's proved, and what's tested
-Proved of the command, unless a write fails or the program is killed:
+Proved of the command at the post, unless a write fails or the program is killed:
 - It reads until the input ends, a read fails or a signal stops it. A line that spells a row is
   always read as that row once its LF has come. No other line gives one, and nor does a line with
   no ending.
 - However the reading ends, each row is either copied exactly or counted in one summary, in order.
   Each gap or rewind is stated exactly, in its place. Nothing is left unsent.
 - A summary covers consecutive rows, and has each sensor's true minimum, maximum and count.
-- The text that's written is exactly those lines, and a copied row reads back as the same row.
+- Without `--pack`, the text that's written is exactly those lines, and a copied row reads back as
+  the same row. With it, the text is whole lines that unpack to exactly those, byte for byte.
 - All the rows go through one filter, which is made with the options' values.
 
 Proved of that filter, for every row that it's given:
@@ -147,6 +207,14 @@ Proved of that filter, for every row that it's given:
 These rules are about levels and votes. It isn't proved that every tremor raises a sensor, or that
 every event ends, and the limits above have cases where they don't.
 
+Proved of `--unpack`, unless a write fails or the program is killed:
+- It never takes a line that has no ending. A damaged line adds nothing to the output, and changes
+  nothing about the lines after it.
+- A good line with any one byte changed is no longer a good line.
+- Every good line is written in full, whatever came before it, unless it repeats the last good one.
+- `restart` and `lost` follow from the good lines' numbers, so lines lost between two good lines of
+  one run are stated with their exact count. Nothing else is written.
+
 No index, overflow or contract in this program's own code can fail, short of counting 2^56 lines.
 Two panics that no run should reach are checked at run time: a summary of 2^63 rows, and an empty
 lead-up where there has to be a row. Running out of memory isn't ruled out, and there's no limit on
@@ -160,7 +228,8 @@ it's asked to write. These are only tested:
 - that a signal stops the reading, and that the link then gets 30 seconds
 - that output doesn't wait for more input, and that a slow link is waited for
 - the length of summaries, and where `event` and `settled` stand among the other lines
+- where blocks are cut, and that each is sent as soon as it can be
 
-The tests compare whole outputs of the filter and of the command with a plain model, and audit three
-hours of synthetic ground motion line by line. No real seismograms have been tried, so nothing shows
-that the default thresholds suit the post.
+The tests compare whole outputs of the filter and of the command with a plain model, audit three
+hours of synthetic ground motion line by line, and pack and unpack it. No real seismograms or radio
+have been tried, so nothing shows that the default thresholds suit the post.

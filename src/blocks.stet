@@ -37,7 +37,6 @@ pub fn Block.body(self) -> List<u8> {
     invariant body == written(@rows[0].time, @rows, sensor)
 
     samples = @rows.map(row => row.samples[sensor])
-    prove samples == samples_of(@rows, sensor)
     body.push(' ')
     body.append(words.write(samples))
   }
@@ -58,7 +57,6 @@ pub fn unpack(body: [u8]) -> List<u8>? {
   var columns = List<List<Int?>>()
   for at, word in parts[2..] {
     invariant columns.size == at
-    invariant every done in 0..at { words.meaning(parts[2..][done], 0) == columns[done] }
 
     columns.push(try words.read(word))
   }
@@ -73,7 +71,6 @@ pub fn unpack(body: [u8]) -> List<u8>? {
     invariant lines == table_lines(first, columns, at)
 
     samples = columns.map(column => column[at])
-    prove samples == across(columns, at)
     lines.extend(Row { time: first + at, samples }.line())
     lines.push('\n')
   }
@@ -145,9 +142,7 @@ proof fn reads_back(block: Block) {
 
   columns = columns_of(parts[2..])
   prove every sensor, column in columns { column == samples_of(all, sensor) }
-  prove every at, row in all { across(columns, at) == row.samples }
   table_is_plain(first, columns, all, all.size)
-  int_reads_back(first, 0)
 }
 
 proof fn body_splits(first: Int, all: [Row], sensors: Int) {
@@ -162,17 +157,7 @@ proof fn body_splits(first: Int, all: [Row], sensors: Int) {
     parts[sensor + 2] == words.written(samples_of(all, sensor), 0)
   }
 
-  if sensors > 0 {
-    body_splits(first, all, sensors - 1)
-    parts_join(
-      written(first, all, sensors - 1),
-      ' ',
-      words.written(samples_of(all, sensors - 1), 0),
-    )
-  } else {
-    parts_join("rows".bytes, ' ', signed_decimal(first))
-    prove body == "rows".bytes + [' '] + signed_decimal(first)
-  }
+  if sensors > 0 { body_splits(first, all, sensors - 1) }
 }
 
 proof fn table_is_plain(first: Int, columns: [List<Int?>], all: [Row], count: Int) {
@@ -184,8 +169,5 @@ proof fn table_is_plain(first: Int, columns: [List<Int?>], all: [Row], count: In
   decreases count
   claim table_lines(first, columns, count) == plain(all[..count])
 
-  if count > 0 {
-    table_is_plain(first, columns, all, count - 1)
-    prove all[..count] == all[..count - 1] + [all[count - 1]]
-  }
+  if count > 0 { table_is_plain(first, columns, all, count - 1) }
 }

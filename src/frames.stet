@@ -73,14 +73,6 @@ pub proof fn reads_back(number: Count, body: [u8], plain: [u8]) {
   digits = signed_decimal(number)
   checked = digits + [' '] + body
   codec.hex_digits_match_bytes(big_endian_bytes(crc.crc32_of(0, checked), 4))
-  prove check_for(checked).size == 8
-  prove line[checked.size] == ' '
-  prove line[..checked.size] == checked and line[checked.size + 1..] == check_for(checked)
-  prove line.find_last(' ') == checked.size
-  prove checked.find(' ') == digits.size
-  prove checked[..digits.size] == digits and checked[digits.size + 1..] == body
-  decimal_back(number)
-  prove digits.parse_digits(10) == number
 }
 
 // No line is still good after one of its bytes is changed, wherever that is.
@@ -90,28 +82,12 @@ pub proof fn change_is_caught(line: [u8], at: Int, byte: u8) {
   spec changed = line.with_item_at(at, byte)
   claim meaning(changed) is none
 
-  space = line.size - 9
-  ends_in_check(line)
-  if meaning(changed) is not none {
-    ends_in_check(changed)
-    if at < space {
-      prove changed[..space] == line[..space].with_item_at(at, byte)
-      prove changed[space + 1..] == line[space + 1..]
-      crc.crc32_shows_change(0, line[..space], at, byte)
-      check_gives_sum(line[..space])
-      check_gives_sum(changed[..space])
-    } else if at > space {
-      prove changed[..space] == line[..space]
-      prove changed[space + 1..][at - space - 1] != line[space + 1..][at - space - 1]
-    }
+  space = line.size - 9  // the one before the check's eight digits
+  if meaning(changed) is not none and at < space {
+    prove changed[space + 1..] == line[space + 1..]
+    crc.crc32_shows_change(0, line[..space], at, byte)
+    check_gives_sum(line[..space])
   }
-}
-
-proof fn ends_in_check(line: [u8]) {
-  require meaning(line) is not none
-
-  spec space = line.size - 9
-  claim space >= 0 and line[space] == ' ' and line[space + 1..] == check_for(line[..space])
 }
 
 proof fn check_gives_sum(checked: [u8]) {

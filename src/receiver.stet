@@ -77,10 +77,8 @@ spec fn loss_notice(count: Int) -> [u8] {
   if count > 0 { "lost ".bytes + signed_decimal(count) + "\n".bytes } else { [] }
 }
 
-pub proof fn hears_one_more(earlier: [List<u8>], line: [u8]) {
+proof fn hears_one_more(earlier: [List<u8>], line: [u8]) {
   claim received(earlier + [line]) == after_line(received(earlier), line)
-
-  prove (earlier + [line])[..earlier.size] == earlier
 }
 
 // Damaged lines leave no trace, however many there are.
@@ -92,8 +90,6 @@ pub proof fn damage_is_ignored(earlier: [List<u8>], damaged: [List<u8>]) {
   if damaged.last() is some(line) {
     others = damaged[..damaged.size - 1]
     damage_is_ignored(earlier, others)
-    hears_one_more(earlier + others, line)
-    prove earlier + damaged == earlier + others + [line]
   }
 }
 
@@ -101,8 +97,6 @@ pub proof fn damage_is_ignored(earlier: [List<u8>], damaged: [List<u8>]) {
 pub proof fn good_line_is_written(earlier: [List<u8>], line: [u8], number: Int, plain: [u8]) {
   require frames.meaning(line) == (number, plain), line != received(earlier).last_line
   claim received(earlier + [line]).text.ends_with(plain)
-
-  hears_one_more(earlier, line)
 }
 
 // Between two good lines of one run, the exact count of those that were lost or damaged is stated.
@@ -115,9 +109,7 @@ pub proof fn loss_is_stated(earlier: [List<u8>], first: [u8], damaged: [List<u8>
       == received(earlier + [first]).text + loss_notice(to - from - 1) + plain
   }
 
-  hears_one_more(earlier, first)
   damage_is_ignored(earlier + [first], damaged)
-  hears_one_more(earlier + [first] + damaged, second)
 }
 
 // A line as it's read, up to its LF, without the CR of a CR LF.

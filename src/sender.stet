@@ -133,20 +133,15 @@ proof fn run_grows(output: [u8], count: Int, plain: [u8], line: [u8], more: [u8]
   claim is_run(output + line + ['\n'], count + 1, plain + more)
 
   lines_grow(output, line)
-  receiver.hears_one_more(lines_in(output), line)
 }
 
 proof fn lines_grow(output: [u8], line: [u8]) {
   require output.size == 0 or output[output.size - 1] == '\n', not line.has('\n')
   claim lines_in(output + line + ['\n']) == lines_in(output) + [without_cr(line)]
 
-  parts_join(output + line, '\n', [])
-  parts_one(line, '\n')
   if output.size > 0 {
     earlier = output[..output.size - 1]
     prove output == earlier + ['\n']
-    parts_join(earlier, '\n', line)
-    parts_join(earlier, '\n', [])
   }
 }
 

@@ -32,8 +32,6 @@ fn add_digits(edit word: List<u8>, code: i128) {
 
   var rest = code
   while rest >= 32 {
-    invariant rest >= 0 and word + digits_of(rest) == old word + digits_of(code)
-
     word.push(u8(inner_zero + rest % 32))
     rest /= 32
   }
@@ -70,10 +68,7 @@ fn read_digits(digits: [u8]) -> i128? {
   claim (result is not none) == (are_digits(digits) and value_of(digits) < code_limit)
 
   var code: i128 = 0
-  for at, byte in reverse digits {
-    invariant 0 <= code < code_limit and code == value_of(digits[at..]) and are_digits(digits[at..])
-
-    proof high_digits_are_less(digits, at)
+  for byte in reverse digits {
     if byte is not '?'..='~' { return none }
     code = 32 * code + (byte - last_zero) % 32
     if code >= code_limit { return none }
@@ -142,12 +137,10 @@ pub proof fn reads_back(samples: [Int?], previous: Int) {
 
   if samples.size > 0 {
     reads_back(samples[1..], samples[0] else previous)
-    prove samples == [samples[0]] + samples[1..]
     if samples[0] is some(value) {
       digits = digits_of(code_of(value - previous))
       word = written(samples, previous)
       digits_read_back(code_of(value - previous))
-      prove word[..digits.size] == digits and word[digits.size..] == written(samples[1..], value)
       prove word.find_where(byte => byte < inner_zero) == digits.size - 1
     }
   }
@@ -162,12 +155,4 @@ proof fn digits_read_back(code: Int) {
   }
 
   if code >= 32 { digits_read_back(code / 32) }
-}
-
-proof fn high_digits_are_less(digits: [u8], at: Int) {
-  require 0 <= at <= digits.size
-  decreases at
-  claim value_of(digits[at..]) <= value_of(digits)
-
-  if at > 0 { high_digits_are_less(digits, at - 1) }
 }
