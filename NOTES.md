@@ -1,5 +1,11 @@
 # Notes
 
+## Open questions
+- The ticket for `--within` counts rises, so two knocks on one sensor would start an event, against
+  rule 4. The rule is kept: if `--agree` is above 1, the rises that count have to come from at least
+  two sensors. Otherwise they count as the ticket says, so at `--agree 3`, two rises of one sensor
+  and one of another start an event. Should it take `--agree` different sensors instead?
+
 ## Rules that always hold
 1. Every sample of an undamaged line is either copied exactly or counted in one summary, in the
    order that it arrived. Nothing from a line without an ending is ever sent.
@@ -16,6 +22,9 @@
 10. Nothing from a damaged packed line is ever written, and every good one unpacks in full, whatever
     was lost around it.
 11. Lines lost between two good lines of one run are always stated, with their exact count.
+12. A vote never helps to start an event more than `--within` after its time, or across a rewind or
+    an earlier event.
+13. At `--within 0`, the default, only a row's own votes can start an event.
 
 ## Other rules
 - Blank lines, and lines that begin with `#`, are ignored. Spaces or tabs separate the numbers.
@@ -30,6 +39,10 @@
 - A gap is stated along with the row after it. While the input is stalled, nothing is sent.
 - A sensor doesn't vote in a row where it has no sample, and a missing sample never lowers the
   agreement that it takes to start an event.
+- A rise goes on through missing samples, and ends when its sensor settles or has to rise afresh. One
+  that goes on after a rewind or an event counts again from its next vote, as one rise.
+- The `event` line names a sensor once, however many of its rises count.
+- The row that starts an event never counts toward its tail, however few sensors vote in it.
 - During an event, if fewer than `--agree` sensors are left, it goes on while all of them vote. A
   sensor is left if it gave a sample in that row, or was settled at one no more than `--tail` ago.
 - When a sensor's time moves by more than `--short` between two of its samples, its center starts
