@@ -1,19 +1,24 @@
 // Decides from all the sensors together when an event starts and ends.
+import ./rises { Rises }
 import ./rows { Count, Positive, Row, Time }
 import ./sensors { Sensor, Tuning }
 
 pub data Rules {
   tuning: Tuning,
-  agree: Positive,  // how many sensors it takes to start an event
+  agree: Positive,  // how many rises it takes to start an event
+  within: Count,    // how long a rise goes on counting after its latest vote
   tail: Count,      // how many calm rows an event goes on for
 }
 
 pub type Detector {
   pub readonly rules: Rules,
   pub readonly sensors: List<Sensor> = [],  // These are made when the first row comes.
+  rises: List<Rises> = [],                  // one for each sensor
+  pub readonly previous: Time? = none,      // the time of the latest row
   pub readonly in_event: Bool = false,
   pub readonly calm_rows: Count = 0,  // how many of the event's latest rows were calm
 }
+  claim @rises.size == @sensors.size
 
 pub fn Detector.new(rules: Rules) -> Detector {
   claim not result.in_event and result.rules == rules and result.sensors == []
@@ -33,9 +38,19 @@ pub fn Detector.observe(edit self, row: Row) {
   claim @is_not_hiding_tremor(old self)
   claim @is_not_ended_by_silence(old self, row)
 
+  // No vote counts across a rewind or an event.
+  is_cut_off = @in_event or @previous is some(last) and row.time <= last
+  @previous = row.time
+
   @sensors.grow_to(row.samples.size, Sensor())
+  @rises.grow_to(row.samples.size, Rises())
   for at, edit sensor in @sensors {
+    was_raised = sensor.is_raised
     sensor.observe(row.time, row.samples[at], @in_event, @rules.tuning)
+
+    edit rises = @rises[at]
+    if is_cut_off { rises.forget() } else { rises.expire(row.time, @rules.within) }
+    if sensor.is_voting() { rises.vote(row.time, was_raised, @rules.agree) }
   }
 
   voting = @sensors.count(sensor => sensor.is_voting())
@@ -52,8 +67,13 @@ pub fn Detector.observe(edit self, row: Row) {
   if @in_event and not row.has_samples() { return }
 
   // If a quake silences some of the sensors, those that are left are enough to go on with.
-  needed = if @in_event { present.clamp(1, @rules.agree) } else { @rules.agree }
-  if voting >= needed {
+  is_shaking = if @in_event {
+    voting >= present.clamp(1, @rules.agree)
+  } else {
+    do_rises_agree(@rises, @rules.agree)
+  }
+
+  if is_shaking {
     (@in_event, @calm_rows) = (true, 0)
 
     // Two votes come from two different sensors, and each of those is lively.
@@ -66,14 +86,19 @@ pub fn Detector.observe(edit self, row: Row) {
   }
 }
 
-// Returns the sensors that are voting, counted from 1.
+// However often one sensor rises, it can't agree with itself.
+fn do_rises_agree(all: [Rises], agree: Positive) -> Bool {
+  all.sum(rises => rises.count()) >= agree
+    and all.count(rises => rises.count() > 0) >= min(agree, 2)
+}
+
+// Returns the sensors that have a rise that counts, numbered from 1.
 pub fn Detector.voters(self) -> List<Int> {
-  claim result
-    == range_list(0, @sensors.size).filter(at => @sensors[at].is_voting()).map(at => at + 1)
+  claim result == range_list(0, @rises.size).filter(at => @rises[at].count() > 0).map(at => at + 1)
 
   var numbers = List<Int>()
-  for at, sensor in @sensors {
-    if sensor.is_voting() { numbers.push(at + 1) }
+  for at, rises in @rises {
+    if rises.count() > 0 { numbers.push(at + 1) }
   }
 
   numbers

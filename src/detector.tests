@@ -5,8 +5,8 @@ const tuning = Tuning { short: 1, long: 4, on: 4, off: 2, floor: 1 }
 // Each sensor is drawn as a text with a character for each row: a digit for how far its sample
 // moved, or a space for no sample. Returns an E for each row that's in an event. Four flat rows
 // come first.
-fn events(traces: [Text], agree: Positive = 2, tail: Count = 0) -> Text {
-  var detector = Detector(Rules { tuning, agree, tail })
+fn events(traces: [Text], agree: Positive = 2, tail: Count = 0, within: Count = 0) -> Text {
+  var detector = Detector(Rules { tuning, agree, within, tail })
   for time in 0..4 {
     detector.observe(Row { time, samples: traces.map(_ => some(0)) })
   }
@@ -37,6 +37,32 @@ test "sensors have to be raised at the same time" {
   expect events(["09000", "00900", "00090"]) == "....."
   expect events(["09990", "00990", "00000"]) == "..EE."
   expect events(["09990", "00990", "00000"], agree: 3) == "....."
+}
+
+test "a rise goes on counting after its sensor has settled or gone silent" {
+  first = each("09000", "09   ")
+  expect events([first, "00090"], within: 2) == "...E."
+  expect events([first, "00090"], within: 1) == "....."
+}
+
+test "one sensor that rises again and again can't start an event" {
+  other = each("0000000", "       ")
+  expect events(["9090909", other, other], agree: each(2, 3), within: 100) == "......."
+}
+
+test "beside another sensor's rise, each of a sensor's rises counts" {
+  expect events(["90900", "00009", "00000"], agree: 3, within: 4) == "....E"
+  expect events(["90900", "00009", "00000"], agree: 3, within: 3) == "....."
+  expect events(["99900", "00009", "00000"], agree: 3, within: 4) == "....."
+}
+
+test "an event that rises started in turn winds down on each row's own votes" {
+  expect events(["9000000", "0099900"], tail: 1, within: 100) == "..EE..."
+}
+
+test "votes from an event don't count after it, but those in the row that ends it do" {
+  expect events(["99000", "90009"], tail: 1, within: 100) == "EE..."
+  expect events(["99900", "90009"], tail: 1, within: 100) == "EE..E"
 }
 
 test "an event goes on for its tail, which more shaking starts again" {

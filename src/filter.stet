@@ -2,19 +2,18 @@
 import ./detector { Detector, Rules }
 import ./packing { Entry, Packer, entry_facts }
 import ./records { Fact, Record, alerts, break_between, copied, facts }
-import ./rows { Count, Positive, Row, Time }
+import ./rows { Count, Positive, Row }
 
 pub type Filter {
   pub readonly detector: Detector,
   packer: Packer,
   pub readonly lead: Count,
-  lead_up: Deque<Entry> = Deque(),      // the latest quiet rows, which an event would release
-  pub readonly previous: Time? = none,  // the time of the latest row
+  lead_up: Deque<Entry> = Deque(),  // the latest quiet rows, which an event would release
 }
   claim @lead_up.size <= if @detector.in_event { 0 } else { @lead }
 
 pub fn Filter.new(rules: Rules, lead: Count, rows_per_summary: Positive) -> Filter {
-  claim result.held() == [] and result.previous is none
+  claim result.held() == [] and result.detector.previous is none
   claim result.detector == Detector(rules) and result.lead == lead
 
   Filter { detector: Detector(rules), packer: Packer(rows_per_summary), lead }
@@ -33,8 +32,9 @@ pub fn Filter.push(edit self, row: Row) -> List<Record> {
 
   // Nothing is lost, repeated or reordered, and each break in the recording is stated in its place.
   claim facts(result) + @held()
-    == (old self).held() + entry_facts(Entry { after: break_between(old @previous, row.time), row })
-  claim @previous == row.time
+    == (old self).held()
+      + entry_facts(Entry { after: break_between(old @detector.previous, row.time), row })
+  claim @detector.previous == row.time
 
   // The detector sees this row, once, and keeps all of its rules.
   claim @detector.rules == old @detector.rules
@@ -65,8 +65,7 @@ pub fn Filter.push(edit self, row: Row) -> List<Record> {
   claim @lead == old @lead
   claim @lead_up.size == if @detector.in_event { 0 } else { min(old @lead_up.size + 1, @lead) }
 
-  entry = Entry { after: break_between(@previous, row.time), row }
-  @previous = row.time
+  entry = Entry { after: break_between(@detector.previous, row.time), row }
   was_in_event = @detector.in_event
   @detector.observe(row)
 

@@ -25,7 +25,8 @@ const stop_grace = 30s
 data Options {
   file: cli.FileOrDash?,     // the recording, or else standard input
   sensors: Positive?,        // how many samples each row has, which is needed unless unpacking
-  agree: Positive = 2,       // how many sensors have to rise together to start an event
+  agree: Positive = 2,       // how many rises it takes to start an event
+  within: Count = 0,         // how long a rise goes on counting after its latest vote
   short: Positive = 100,     // how many samples the recent shaking averages over
   long: Positive = 3000,     // how many samples the background averages over
   on: Ratio = 4,             // a sensor rises at this many times its background
@@ -56,7 +57,7 @@ fn option_besides_unpack() -> Text? {
 
 fn Options.filter(self) -> Filter {
   tuning = Tuning { short: @short, long: @long, on: @on, off: @off, floor: @floor }
-  Filter(Rules { tuning, agree: @agree, tail: @tail }, @lead, @summary)
+  Filter(Rules { tuning, agree: @agree, within: @within, tail: @tail }, @lead, @summary)
 }
 
 table Outcome   | exit_code: u8 {
@@ -118,7 +119,7 @@ fn feed(
   options: Options,
   sensors: Positive,
 ) -> Outcome {
-  proved require ready == [] and filter.held() == [] and filter.previous is none
+  proved require ready == [] and filter.held() == [] and filter.detector.previous is none
   proved require filter.detector.sensors == []
   proved require sender.sent == [] and sender.taken() == []
   claim sender.rows_per_block == old sender.rows_per_block
@@ -137,7 +138,7 @@ fn feed(
     invariant facts(records_made()) + filter.held() == recording(rows_read())
     invariant rows.parse.calls.size == lines_read()
     invariant filter.detector.sensors.size <= sensors
-    invariant filter.previous == last_time(rows_read())
+    invariant filter.detector.previous == last_time(rows_read())
 
     spec earlier = rows_read()
     spec made = records_made()
@@ -335,6 +336,7 @@ spec fn Options.are_followed_by(self, rules: Rules, lead: Int, summary: Int) -> 
     and off == @off
     and floor == @floor
     and rules.agree == @agree
+    and rules.within == @within
     and rules.tail == @tail
     and lead == @lead
     and summary == @summary

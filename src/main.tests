@@ -251,6 +251,166 @@ test "after a flat spell, noise is summarized and a quake is still an event" wit
   ])
 }
 
+test "rises agree if they're at most --within apart" with scenarios {
+  input = """
+    0 0 0
+    1 0 0
+    2 0 0
+    3 0 0
+    4 50 0
+    5 50 0
+    6 50 0
+    7 50 60
+    8 50 60
+    9 50 60
+    10 50 60
+
+    """
+  stdout = """
+    quiet 0 2 0..0/3 0..0/3
+    event 7 sensors 1 2
+    3 0 0
+    4 50 0
+    5 50 0
+    6 50 0
+    7 50 60
+    8 50 60
+    settled 9
+    quiet 9 10 50..50/2 60..60/2
+
+    """
+  options = "--sensors 2 --short 1 --long 3 --lead 4 --tail 1"
+  with_tool(() => {
+    expect run_command("{options} --within 3", input: input) == CommandResult { stdout }
+    expect run_command("{options} --within 2", input: input)
+      == CommandResult { stdout: "quiet 0 10 0..50/11 0..60/11\n" }
+  })
+}
+
+test "a rise counts from its latest vote, though its sensor has gone silent" with scenarios {
+  input = """
+    0 0 0 0
+    1 0 0 0
+    2 0 0 0
+    3 0 0 50
+    4 0 0 -50
+    5 0 0 50
+    6 70 0 -
+    7 70 90 -
+    8 70 90 -
+
+    """
+  stdout = """
+    0 quiet 0 4 0..0/5 0..0/5 -50..50/5 adeb2100
+    1 event 7 sensors 1 2 3 d8c9a346
+    2 rows 5 ?kC ?? cB- e72b4363
+    3 rows 7 kC sD - 4abb712d
+    4 settled 8 c7ba023f
+    5 quiet 8 8 70..70/1 90..90/1 - 2f01f913
+
+    """
+  options = "--sensors 3 --agree 3 --short 1 --long 3 --lead 2 --tail 0 --within 2 --pack 2"
+  with_tool(() => {
+    expect run_command(options, input: input) == CommandResult { stdout }
+  })
+}
+
+test "a gap uses up --within" with scenarios {
+  input = """
+    0 0 0 0
+    1 0 0 0
+    2 0 0 0
+    3 50 0 0
+    7 50 0 0
+    8 50 60 0
+    11 50 60 0
+    12 50 60 70
+    13 50 60 70
+
+    """
+  stdout = """
+    quiet 0 3 0..50/4 0..0/4 0..0/4
+    gap 4 6
+    quiet 7 7 50..50/1 0..0/1 0..0/1
+    event 12 sensors 2 3
+    8 50 60 0
+    gap 9 10
+    11 50 60 0
+    12 50 60 70
+    settled 13
+    quiet 13 13 50..50/1 60..60/1 70..70/1
+
+    """
+  options = "--sensors 3 --short 1 --long 3 --lead 2 --tail 0 --within 4"
+  with_tool(() => {
+    expect run_command(options, input: input) == CommandResult { stdout }
+  })
+}
+
+test "a vote doesn't count across a rewind" with scenarios {
+  input = """
+    0 0 0 0
+    1 0 0 0
+    2 0 0 0
+    3 50 0 0
+    3 50 0 0
+    4 50 60 0
+    5 50 60 0
+    6 50 60 70
+    7 50 60 70
+
+    """
+  stdout = """
+    quiet 0 3 0..50/4 0..0/4 0..0/4
+    rewind 3 3
+    quiet 3 4 50..50/2 0..60/2 0..0/2
+    event 6 sensors 2 3
+    5 50 60 0
+    6 50 60 70
+    settled 7
+    quiet 7 7 50..50/1 60..60/1 70..70/1
+
+    """
+  options = "--sensors 3 --short 1 --long 3 --lead 1 --tail 0 --within 100"
+  with_tool(() => {
+    expect run_command(options, input: input) == CommandResult { stdout }
+  })
+}
+
+test "a vote doesn't count across an event, however long --within is" with scenarios {
+  input = """
+    0 0 0 0
+    1 0 0 0
+    2 0 0 0
+    3 50 0 0
+    4 50 60 0
+    5 0 60 0
+    6 0 60 0
+    7 0 60 70
+    8 0 60 70
+    9 0 0 70
+    10 0 0 70
+
+    """
+  stdout = """
+    quiet 0 3 0..50/4 0..0/4 0..0/4
+    event 4 sensors 1 2
+    4 50 60 0
+    5 0 60 0
+    6 0 60 0
+    settled 7
+    quiet 7 8 0..0/2 60..60/2 70..70/2
+    event 9 sensors 2 3
+    9 0 0 70
+    10 0 0 70
+
+    """
+  options = "--sensors 3 --short 1 --long 3 --lead 0 --tail 2 --within 9223372036854775807"
+  with_tool(() => {
+    expect run_command(options, input: input) == CommandResult { stdout }
+  })
+}
+
 // Returns the times at which events start, for two sensors with these options. `sample` is given a
 // time, a sensor's position and some ordinary noise.
 fn event_times(options: Options, count: Size, sample: fn(Int, Int, Int) -> Int) -> List<Int> {
@@ -281,6 +441,15 @@ test "at the defaults, a tremor that reaches the second sensor 35 s late is an e
   expect times is [start] and 7500 <= start < 7600
 }
 
+test "a small quake that reaches the second sensor 4 s late needs --within" {
+  (within, events) = each((0, 0), (400, 1))
+  times = event_times(Options { ..default_options(), within }, 9000, (time, sensor, noise) => {
+    if 0 <= time - (4000 + 400 * sensor) < 50 { 30 * noise } else { noise }
+  })
+
+  expect times.size == events and times.all(start => 4400 <= start < 4450)
+}
+
 test "at the defaults, a quake 30 s after a full-scale glitch is an event" {
   times = event_times(default_options(), 8000, (time, sensor, noise) => {
     if (time, sensor) == (4000, 0) { 8388607 } else if time >= 7000 { 30 * noise } else { noise }
@@ -307,8 +476,8 @@ test "a long --short hides the quakes that README.md warns of" {
 }
 
 fn arguments(settings: model.Settings) -> Text {
-  Rules { tuning, agree, tail } = settings.rules()
-  "--sensors 3 --agree {agree} --short {tuning.short} --long {tuning.long}"
+  Rules { tuning, agree, within, tail } = settings.rules()
+  "--sensors 3 --agree {agree} --within {within} --short {tuning.short} --long {tuning.long}"
     + " --on {tuning.on} --off {tuning.off} --floor {tuning.floor}"
     + " --lead {settings.lead} --tail {tail} --summary {1 + settings.summary}"
 }
@@ -350,21 +519,23 @@ test "a summary can be longer than the default" with scenarios {
 
 test "the defaults are the ones that README.md gives" {
   defaults = Options { file: none, sensors: 3 }
-  Options { agree, short, long, on, off, floor, lead, tail, summary, .. } = defaults
-  expect agree == 2 and short == 100 and long == 3000
+  Options { agree, within, short, long, on, off, floor, lead, tail, summary, .. } = defaults
+  expect agree == 2 and within == 0 and short == 100 and long == 3000
   expect on == 4 and off == 1.5 and floor == 1
   expect lead == 1000 and tail == 1000 and summary == 1000
 }
 
-table Mistake   | arguments: Str            | message: Str {
-  no_sensors    | ""                        | "--sensors is needed"
-  lone_sensor   | "--sensors 1"             | "--agree is more than --sensors"
-  windows       | "--sensors 2 --long 100"  | "--short has to be less than --long"
-  ratios        | "--sensors 2 --off 4.01"  | "--off is above --on"
-  low_ratio     | "--sensors 2 --off 1"     | "--off: has to be more than 1"
-  negative_lead | "--sensors 2 --lead -1"   | "--lead"
-  empty_summary | "--sensors 2 --summary 0" | "--summary"
-  empty_block   | "--sensors 2 --pack 0"    | "--pack"
+table Mistake   | arguments: Str             | message: Str {
+  no_sensors    | ""                         | "--sensors is needed"
+  lone_sensor   | "--sensors 1"              | "--agree is more than --sensors"
+  windows       | "--sensors 2 --long 100"   | "--short has to be less than --long"
+  ratios        | "--sensors 2 --off 4.01"   | "--off is above --on"
+  low_ratio     | "--sensors 2 --off 1"      | "--off: has to be more than 1"
+  negative_lead | "--sensors 2 --lead -1"    | "--lead"
+  negative_span | "--sensors 2 --within -1"  | "--within"
+  partial_span  | "--sensors 2 --within 1.5" | "--within"
+  empty_summary | "--sensors 2 --summary 0"  | "--summary"
+  empty_block   | "--sensors 2 --pack 0"     | "--pack"
 }
 
 test "options that make no sense are refused" with scenarios {
@@ -377,7 +548,7 @@ test "options that make no sense are refused" with scenarios {
 }
 
 test "options right at their limits are accepted" with scenarios {
-  options = each("--long 101", "--off 4", "--off 1.01", "--lead 0 --tail 0")
+  options = each("--long 101", "--off 4", "--off 1.01", "--lead 0 --tail 0", "--within 0")
   with_tool(() => {
     expect run_command("--sensors 2 {options} in")
       == CommandResult { stdout: "quiet 0 1 1..3/2 2..2/1\n" }
@@ -727,6 +898,7 @@ test "--unpack refuses every other option, even at its default" with scenarios {
     ("--pack", 3),
     ("--sensors", 2),
     ("--agree", 2),
+    ("--within", 0),
     ("--short", 100),
     ("--long", 3000),
     ("--on", 4),

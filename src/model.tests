@@ -50,7 +50,7 @@ pub fn Settings.rules(self) -> Rules {
   short = 1 + @short
   (on, off) = (on_ratios[@on], off_ratios[@off])
   tuning = Tuning { short, long: short + 1 + @long, on, off, floor: 1 + @floor }
-  Rules { tuning, agree: 1 + @agree % 3, tail: @tail }
+  Rules { tuning, agree: 1 + @agree % 3, within: 0, tail: @tail }
 }
 
 // It begins calmly, so that there's a background to rise from.
