@@ -25,6 +25,7 @@ test "a long recording, with every kind of line, matches the model's" {
     off: 0,
     floor: 0,
     agree: 1,
+    within: each(0..=3),
     lead: 3,
     tail: 1,
     summary: 3,
@@ -46,4 +47,28 @@ test "outages anywhere in a long recording match the model's" (settings: Setting
   }
 
   expect filtered(rows, settings) == model.output(rows, settings)
+}
+
+test "rises that come in turn match the model's, at every --agree and --within" {
+  var rng = random.new(each(1..=5))
+  rows = model.long_recording(edit rng)
+  settings = Settings {
+    short: 0,
+    long: 3,
+    on: 0,
+    off: 3,
+    floor: 3,
+    agree: each(0..=2),
+    within: each(0..=3),
+    lead: 3,
+    tail: 0,
+    summary: 3,
+  }
+
+  lines = filtered(rows, settings)
+  expect lines == model.output(rows, settings)
+
+  // The span has to matter in these recordings, unless one rise is enough.
+  expect (lines == filtered(rows, Settings { ..settings, within: 0 }))
+    == (settings.agree == 0 or settings.within == 0)
 }

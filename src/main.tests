@@ -490,6 +490,7 @@ fn random_settings(edit rng: random.Rng) -> model.Settings {
     off: rng.below(4),
     floor: rng.below(4),
     agree: rng.below(4),
+    within: rng.below(4),
     lead: rng.below(4),
     tail: rng.below(4),
     summary: rng.below(4),

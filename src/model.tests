@@ -2,7 +2,7 @@
 import crc
 import random
 import ./detector { Rules }
-import ./rows { Row }
+import ./rows { Count, Row }
 import ./sensors { Ratio, Tuning }
 
 pub type Small = Int where 0 <= it <= 3
@@ -38,6 +38,7 @@ pub data Settings {
   off: Small,
   floor: Small,
   agree: Small,
+  within: Small,
   lead: Small,
   tail: Small,
   summary: Small,
@@ -45,12 +46,13 @@ pub data Settings {
 
 const on_ratios: List<Ratio> = [2.5, 2, 3.75, 6]
 const off_ratios: List<Ratio> = [1.5, 1.01, 1.25, 2]
+const spans: List<Count> = [0, 2, 10, Int.max_value()]
 
 pub fn Settings.rules(self) -> Rules {
   short = 1 + @short
   (on, off) = (on_ratios[@on], off_ratios[@off])
   tuning = Tuning { short, long: short + 1 + @long, on, off, floor: 1 + @floor }
-  Rules { tuning, agree: 1 + @agree % 3, within: 0, tail: @tail }
+  Rules { tuning, agree: 1 + @agree % 3, within: spans[@within], tail: @tail }
 }
 
 // It begins calmly, so that there's a background to rise from.
@@ -91,16 +93,24 @@ data Gauge {
   background: Int = 0,
   samples_learned: Int = 0,
   is_raised: Bool = false,
+  rises: Int = 0,  // how many times it has risen
 }
+
+// Sensors and each one's rises are numbered from 1.
+data Vote { time: Int, sensor: Int, rise: Int }
 
 fn is_empty(row: Row) -> Bool { row.samples == [none, none, none] }
 
-// For each row, the sensors that vote in it if it's in an event, or else none.
+// For each row, none if it's outside an event. An event's first row has the sensors that started
+// it.
 fn model_events(rows: [Row], rules: Rules) -> List<List<Int>?> {
   tuning = rules.tuning
   var gauges = List.filled(3, Gauge {}), events = List<List<Int>?>(), last_shaking_row: Int? = none
+  var votes = List<Vote>()  // all since the last rewind or event
   for index, row in rows {
     was_in_event = index > 0 and events[index - 1] is not none
+    if was_in_event or index > 0 and row.time <= rows[index - 1].time { votes = [] }
+
     var voters = List<Int>(), distances = List<(Int, Int)>()
     for sensor, edit gauge in gauges {
       sample = row.samples[sensor] else continue
@@ -116,11 +126,16 @@ fn model_events(rows: [Row], rules: Rules) -> List<List<Int>?> {
       gauge.recent += (offset.abs() - gauge.recent) / tuning.short
       usual = max(gauge.background, tuning.floor << 32)
       if gauge.recent * 100 >= usual * tuning.on.units and gauge.samples_learned >= tuning.long {
+        if not gauge.is_raised { gauge.rises += 1 }
         gauge.is_raised = true
       }
 
       if gauge.recent * 100 < usual * tuning.off.units { gauge.is_raised = false }
-      if gauge.is_raised { voters.push(sensor + 1) }
+      if gauge.is_raised {
+        voters.push(sensor + 1)
+        votes.push(Vote { time: row.time, sensor: sensor + 1, rise: gauge.rises })
+      }
+
       distances.push((sensor, offset.abs()))
     }
 
@@ -128,11 +143,16 @@ fn model_events(rows: [Row], rules: Rules) -> List<List<Int>?> {
       not gauge.is_raised and gauge.heard is some(heard) and (heard - row.time).abs() <= rules.tail
     })
 
-    all_that_are_left = was_in_event and voters.size > 0 and not one_is_settled
-    if voters.size >= rules.agree or all_that_are_left { last_shaking_row = index }
+    fresh = votes.filter(vote => row.time - vote.time <= rules.within)
+    risen = Set.of(fresh.map(vote => vote.sensor)).keys().sorted()
+    starts = Set.of(fresh.map(vote => (vote.sensor, vote.rise))).size >= rules.agree
+      and (rules.agree == 1 or risen.size > 1)
+
+    goes_on = voters.size >= rules.agree or voters.size > 0 and not one_is_settled
+    if was_in_event and goes_on or not was_in_event and starts { last_shaking_row = index }
     if last_shaking_row is some(last)
         and rows[last + 1..index + 1].count(later => not is_empty(later)) <= rules.tail {
-      events.push(voters)
+      events.push(risen)
       continue
     }
 
