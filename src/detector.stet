@@ -1,5 +1,5 @@
 // Decides from all the sensors together when an event starts and ends.
-import ./rises { Rises }
+import ./rises { Rises, count_is_exact, with_vote }
 import ./rows { Count, Positive, Row, Time }
 import ./sensors { Sensor, Tuning }
 
@@ -19,9 +19,13 @@ pub type Detector {
   pub readonly calm_rows: Count = 0,  // how many of the event's latest rows were calm
 }
   claim @rises.size == @sensors.size
+  claim every rises in @rises {
+    @previous is some(time) and rises.is_up_to_date(time, @rules.within, @rules.agree)
+  }
 
 pub fn Detector.new(rules: Rules) -> Detector {
   claim not result.in_event and result.rules == rules and result.sensors == []
+  claim result.previous is none and not result.is_event_overdue()
 
   Detector { rules }
 }
@@ -29,14 +33,83 @@ pub fn Detector.new(rules: Rules) -> Detector {
 // Takes the next row. `in_event` then says whether that row is part of an event.
 pub fn Detector.observe(edit self, row: Row) {
   require row.samples.size >= @sensors.size
-  claim @rules == old @rules
+  claim @rules == old @rules and @previous == row.time
   claim @has_judged_each_sensor(old self, row)
+  claim @has_followed_rises(old self, row)
   claim @has_followed_votes(old self, row)
   claim @has_learned_unless_frozen(old self)
   claim @has_kept_sensors_useful(old self)
   claim @is_not_started_alone(old self, row)
+  claim @is_not_started_by_stale_votes(old self, row)
+  claim @is_on_own_votes_without_span(old self)
   claim @is_not_hiding_tremor(old self)
   claim @is_not_ended_by_silence(old self, row)
+
+  // An event starts as soon as it can, so its first row has a sample.
+  claim not @is_event_overdue()
+  claim if @in_event and not old @in_event { row.has_samples() or (old self).is_event_overdue() }
+
+  @take_votes(row)
+  proof rises_are_exact(self)
+  proof two_rises_need_two(self, old self, row)
+  proof only_own_votes_count(self, old self, row)
+  proof agreement_needs_a_vote(self, old self, row)
+
+  voting = @sensors.count(sensor => sensor.is_voting())
+
+  // A settled sensor that misses a few samples is still there, or each one would restart the tail.
+  present = @sensors.count(sensor => {
+    sensor.shaking is not none or sensor.was_settled_within(@rules.tail, row.time)
+  })
+
+  // A sustained sensor always votes.
+  prove if old @in_event { voting >= sustained(@sensors, old self) }
+
+  // Unless some sensor is settled, all that are present vote.
+  prove if voting < present {
+    @sensors.any(sensor => sensor.heard is not none and not sensor.is_raised)
+  }
+
+  // A row with no samples says no more about the ground than a gap does.
+  if @in_event and not row.has_samples() { return }
+
+  // If a quake silences some of the sensors, those that are left are enough to go on with.
+  is_shaking = if @in_event {
+    voting >= present.clamp(1, @rules.agree)
+  } else {
+    do_rises_agree(@rises, @rules.agree)
+  }
+
+  prove @in_event or is_shaking == @has_agreement()
+  prove not @in_event or is_shaking == holds_event(@sensors, @rules, row.time)
+  if is_shaking {
+    (@in_event, @calm_rows) = (true, 0)
+  } else if @in_event and @calm_rows < @rules.tail {
+    @calm_rows += 1
+  } else {
+    (@in_event, @calm_rows) = (false, 0)
+    spec judged = @sensors
+    for edit sensor in @sensors { sensor.learn(@rules.tuning) }
+    prove votes(@sensors) == votes(judged)
+    prove holds_event(@sensors, @rules, row.time) == holds_event(judged, @rules, row.time)
+  }
+}
+
+// Gives each sensor its sample, and brings its rises up to date.
+fn Detector.take_votes(edit self, row: Row) {
+  require row.samples.size >= @sensors.size
+  claim self == Detector { ..old self, sensors: @sensors, rises: @rises, previous: row.time }
+  claim @has_judged_each_sensor(old self, row) and @has_followed_rises(old self, row)
+  claim @holds_only_fresh_votes(old self, row)
+  claim every at, sensor in @sensors {
+    earlier = (old self).sensor(at)
+    sensor.background == earlier.background
+      and sensor.learned == earlier.learned
+      and (not @in_event
+        or not earlier.is_sustained_by(sensor.shaking, @rules.tuning)
+        or sensor.is_voting())
+      and (not sensor.is_voting() or is_lively(self, old self, row, at))
+  }
 
   // No vote counts across a rewind or an event.
   is_cut_off = @in_event or @previous is some(last) and row.time <= last
@@ -52,50 +125,20 @@ pub fn Detector.observe(edit self, row: Row) {
     if is_cut_off { rises.forget() } else { rises.expire(row.time, @rules.within) }
     if sensor.is_voting() { rises.vote(row.time, was_raised, @rules.agree) }
   }
-
-  voting = @sensors.count(sensor => sensor.is_voting())
-
-  // A settled sensor that misses a few samples is still there, or each one would restart the tail.
-  present = @sensors.count(sensor => {
-    sensor.shaking is not none or sensor.was_settled_within(@rules.tail, row.time)
-  })
-
-  // A sustained sensor always votes.
-  prove if old @in_event { voting >= sustained(@sensors, old self) }
-
-  // A row with no samples says no more about the ground than a gap does.
-  if @in_event and not row.has_samples() { return }
-
-  // If a quake silences some of the sensors, those that are left are enough to go on with.
-  is_shaking = if @in_event {
-    voting >= present.clamp(1, @rules.agree)
-  } else {
-    do_rises_agree(@rises, @rules.agree)
-  }
-
-  if is_shaking {
-    (@in_event, @calm_rows) = (true, 0)
-
-    // Two votes come from two different sensors, and each of those is lively.
-    prove @is_not_started_alone(old self, row) by { two_votes_need_two(self, row) }
-  } else if @in_event and @calm_rows < @rules.tail {
-    @calm_rows += 1
-  } else {
-    (@in_event, @calm_rows) = (false, 0)
-    for edit sensor in @sensors { sensor.learn(@rules.tuning) }
-  }
 }
 
 // However often one sensor rises, it can't agree with itself.
 fn do_rises_agree(all: [Rises], agree: Positive) -> Bool {
-  all.sum(rises => rises.count()) >= agree
+  all.sum(rises => i128(rises.count())) >= agree
     and all.count(rises => rises.count() > 0) >= min(agree, 2)
 }
 
 // Returns the sensors that have a rise that counts, numbered from 1.
 pub fn Detector.voters(self) -> List<Int> {
-  claim result == range_list(0, @rises.size).filter(at => @rises[at].count() > 0).map(at => at + 1)
+  claim result
+    == range_list(0, @rises.size).filter(at => @counting(@rises[at]) > 0).map(at => at + 1)
 
+  proof rises_are_exact(self)
   var numbers = List<Int>()
   for at, rises in @rises {
     if rises.count() > 0 { numbers.push(at + 1) }
@@ -116,11 +159,25 @@ pub spec fn Detector.has_judged_each_sensor(self, before: Detector, row: Row) ->
   }
 }
 
-// An event starts exactly when enough sensors agree. It goes on while enough of them shake, and
-// then for `tail` calm rows. A row with no samples doesn't count either way.
+// Each sensor's rises have taken its vote in this row, and go back to the last rewind or event.
+pub spec fn Detector.has_followed_rises(self, before: Detector, row: Row) -> Bool {
+  @rises.size == @sensors.size and every at, rises in @rises {
+    earlier = before.carried_into(row, at).history
+    rises.history
+      == if @sensors[at].is_voting() {
+        with_vote(earlier, row.time, before.sensor(at).is_raised)
+      } else {
+        earlier
+      }
+  }
+}
+
+// An event starts exactly when enough rises count, unless they're all one sensor's. It goes on
+// while enough of them shake, and then for `tail` calm rows. A row with no samples doesn't count
+// either way.
 pub spec fn Detector.has_followed_votes(self, before: Detector, row: Row) -> Bool {
   if not before.in_event {
-    @in_event == (votes(@sensors) >= @rules.agree) and @calm_rows == 0
+    @in_event == @has_agreement() and @calm_rows == 0
   } else if row.samples.all(sample => sample is none) {
     @in_event and @calm_rows == before.calm_rows
   } else if holds_event(@sensors, @rules, row.time) {
@@ -152,12 +209,38 @@ pub spec fn Detector.has_kept_sensors_useful(self, before: Detector) -> Bool {
   }
 }
 
-// One sensor alone can't start an event: two that gave a sample are each above their background.
+// One sensor alone can't start an event: two have each been above their background, in this row or
+// at a vote that still counts.
 pub spec fn Detector.is_not_started_alone(self, before: Detector, row: Row) -> Bool {
   if before.in_event or not @in_event or @rules.agree == 1 { return true }
   any one in 0..@sensors.size {
-    any other in 0..one { is_lively(self, row, one) and is_lively(self, row, other) }
+    any other in 0..one {
+      @was_lively(before, row, one) and @was_lively(before, row, other)
+    }
   }
+}
+
+// An event takes `agree` of the votes that are held, and none of those is stale.
+pub spec fn Detector.is_not_started_by_stale_votes(self, before: Detector, row: Row) -> Bool {
+  @holds_only_fresh_votes(before, row)
+    and (before.in_event or not @in_event or @rises.sum(rises => rises.count()) >= @rules.agree)
+}
+
+// Each is a lively sensor's vote in this row, or else it was already held, it's at most `within`
+// old, and no rewind or event has come between.
+spec fn Detector.holds_only_fresh_votes(self, before: Detector, row: Row) -> Bool {
+  every at, rises in @rises {
+    every vote in rises.latest_votes {
+      vote == row.time and is_lively(self, before, row, at) or before.lends(vote, row, at)
+    }
+  }
+}
+
+// If `within` is 0, an event starts exactly when enough sensors vote in one row, and names those.
+pub spec fn Detector.is_on_own_votes_without_span(self, before: Detector) -> Bool {
+  if before.in_event or @rules.within > 0 { return true }
+  @in_event == (votes(@sensors) >= @rules.agree)
+    and every at, rises in @rises { (@counting(rises) > 0) == @sensor(at).is_voting() }
 }
 
 // However long an event has lasted, it doesn't wind down while enough sensors keep up their
@@ -174,6 +257,8 @@ pub spec fn Detector.is_not_ended_by_silence(self, before: Detector, row: Row) -
     and @sensors.any(sensor => sensor.heard is not none and not sensor.is_raised)
 }
 
+pub spec fn Detector.is_event_overdue(self) -> Bool { not @in_event and @has_agreement() }
+
 spec fn sustained(all: [Sensor], before: Detector) -> Int {
   range_list(0, all.size)
     .count(at => before.sensor(at).is_sustained_by(all.get(at)?.shaking, before.rules.tuning))
@@ -181,6 +266,33 @@ spec fn sustained(all: [Sensor], before: Detector) -> Int {
 
 // A sensor is new until its first row.
 spec fn Detector.sensor(self, at: Int) -> Sensor { @sensors.get(at) else Sensor() }
+
+// What this row can use of a sensor's earlier rises.
+spec fn Detector.carried_into(self, row: Row, at: Int) -> Rises {
+  if @in_event or @previous is some(last) and row.time <= last { return Rises() }
+  @rises.get(at) else Rises()
+}
+
+// It holds this vote of a sensor's, which is earlier than the row but may still count in it.
+spec fn Detector.lends(self, vote: Int, row: Row, at: Int) -> Bool {
+  row.time - @rules.within <= vote < row.time and @carried_into(row, at).latest_votes.has(vote)
+}
+
+spec fn Detector.was_lively(self, before: Detector, row: Row, at: Int) -> Bool {
+  is_lively(self, before, row, at)
+    or before.carried_into(row, at).latest_votes.any(vote => before.lends(vote, row, at))
+}
+
+// Enough rises count, and if agreement is required, they aren't all one sensor's.
+spec fn Detector.has_agreement(self) -> Bool {
+  @rises.sum(rises => @counting(rises)) >= @rules.agree
+    and (@rules.agree == 1 or @rises.count(rises => @counting(rises) > 0) >= 2)
+}
+
+// How many of a sensor's rises count in the latest row.
+spec fn Detector.counting(self, rises: Rises) -> Int {
+  if @previous is some(time) { rises.counting(time, @rules.within) } else { 0 }
+}
 
 spec fn votes(all: [Sensor]) -> Int { all.count(sensor => sensor.is_voting()) }
 
@@ -196,22 +308,111 @@ spec fn is_left(sensor: Sensor, time: Time, tail: Int) -> Bool {
     or not sensor.is_raised and sensor.heard is some(last) and last - tail <= time <= last + tail
 }
 
-spec fn is_lively(detector: Detector, row: Row, at: Int) -> Bool {
+// It gave a sample that took its recent level above the background that it had until then.
+spec fn is_lively(detector: Detector, before: Detector, row: Row, at: Int) -> Bool {
   0 <= at < detector.sensors.size
     and row.samples.get(at) is some(some(_))
-    and detector.sensors[at].recent > detector.sensors[at].background
+    and detector.sensors[at].recent > before.sensor(at).background
 }
 
-proof fn two_votes_need_two(detector: Detector, row: Row) {
-  require every at, sensor in detector.sensors {
-    if sensor.is_voting() { is_lively(detector, row, at) }
+// Holding only `agree` of each sensor's rises changes no decision.
+proof fn rises_are_exact(detector: Detector) {
+  claim (detector.rises.sum(rises => rises.count()) >= detector.rules.agree)
+    == (detector.rises.sum(rises => detector.counting(rises)) >= detector.rules.agree)
+  claim every rises in detector.rises { (rises.count() > 0) == (detector.counting(rises) > 0) }
+  claim detector.rises.count(rises => rises.count() > 0)
+    == detector.rises.count(rises => detector.counting(rises) > 0)
+
+  if detector.previous is some(time) {
+    prove every rises in detector.rises {
+      rises.count() == min(detector.counting(rises), detector.rules.agree)
+    } by {
+      count_is_exact(rises, time, detector.rules.within, detector.rules.agree)
+    }
+
+    capped_sum(
+      detector.rises,
+      rises => rises.count(),
+      rises => detector.counting(rises),
+      detector.rules.agree,
+    )
+  }
+}
+
+proof fn capped_sum(
+  all: [Rises],
+  capped: fn(Rises) -> Int,
+  exact: fn(Rises) -> Int,
+  cap: Positive,
+) {
+  require every rises in all {
+    exact(rises) >= 0 and capped(rises) == min(exact(rises), cap)
   }
 
-  claim if votes(detector.sensors) >= 2 {
+  claim all.sum(capped) >= 0 and min(all.sum(capped), cap) == min(all.sum(exact), cap)
+
+  if all.size > 0 { capped_sum(all[1..], capped, exact, cap) }
+}
+
+proof fn two_rises_need_two(detector: Detector, before: Detector, row: Row) {
+  require detector.holds_only_fresh_votes(before, row)
+  claim if detector.rises.count(rises => rises.count() > 0) >= 2 {
     any one in 0..detector.sensors.size {
       any other in 0..one {
-        is_lively(detector, row, one) and is_lively(detector, row, other)
+        detector.was_lively(before, row, one) and detector.was_lively(before, row, other)
       }
     }
   }
+
+  prove every at, rises in detector.rises {
+    if rises.count() > 0 { detector.was_lively(before, row, at) }
+  } by {
+    prove if rises.count() > 0 { rises.latest_votes.has(rises.latest_votes[0]) }
+  }
+}
+
+// If `within` is 0, or an event took in the row before, the rises that count are this row's votes.
+proof fn only_own_votes_count(detector: Detector, before: Detector, row: Row) {
+  require detector.has_followed_rises(before, row) and detector.previous == row.time
+  claim if detector.rules.within == 0 or before.in_event {
+    detector.rises.sum(rises => detector.counting(rises)) == votes(detector.sensors)
+      and detector.rises.count(rises => detector.counting(rises) > 0) == votes(detector.sensors)
+      and every at, rises in detector.rises {
+        (detector.counting(rises) > 0) == detector.sensor(at).is_voting()
+      }
+  }
+
+  prove every at, rises in detector.rises {
+    if detector.rules.within == 0 or before.in_event {
+      detector.counting(rises) == if detector.sensors[at].is_voting() { 1 } else { 0 }
+    }
+  }
+}
+
+// Time alone can't make rises agree.
+proof fn agreement_needs_a_vote(detector: Detector, before: Detector, row: Row) {
+  require detector.has_followed_rises(before, row) and detector.previous == row.time
+  require detector.rules == before.rules and before.rises.size <= detector.rises.size
+  claim if votes(detector.sensors) == 0 and detector.has_agreement() { before.has_agreement() }
+
+  if votes(detector.sensors) == 0 {
+    prove every at, rises in detector.rises {
+      detector.counting(rises)
+        <= if at < before.rises.size { before.counting(before.rises[at]) } else { 0 }
+    }
+
+    totals_shrink(
+      detector.rises.map(rises => detector.counting(rises)),
+      before.rises.map(rises => before.counting(rises)),
+    )
+  }
+}
+
+proof fn totals_shrink(now: [Int], earlier: [Int]) {
+  require every count in earlier { count >= 0 }
+  require every at, count in now { count <= (earlier.get(at) else 0) }
+  claim now.sum() <= earlier.sum()
+  claim now.count(count => count > 0) <= earlier.count(count => count > 0)
+
+  if now.size > 0 and earlier.size > 0 { totals_shrink(now[1..], earlier[1..]) }
 }

@@ -11,6 +11,7 @@ pub type Filter {
   lead_up: Deque<Entry> = Deque(),  // the latest quiet rows, which an event would release
 }
   claim @lead_up.size <= if @detector.in_event { 0 } else { @lead }
+  claim not @detector.is_event_overdue()
 
 pub fn Filter.new(rules: Rules, lead: Count, rows_per_summary: Positive) -> Filter {
   claim result.held() == [] and result.detector.previous is none
@@ -39,10 +40,13 @@ pub fn Filter.push(edit self, row: Row) -> List<Record> {
   // The detector sees this row, once, and keeps all of its rules.
   claim @detector.rules == old @detector.rules
   claim @detector.has_judged_each_sensor(old @detector, row)
+  claim @detector.has_followed_rises(old @detector, row)
   claim @detector.has_followed_votes(old @detector, row)
   claim @detector.has_learned_unless_frozen(old @detector)
   claim @detector.has_kept_sensors_useful(old @detector)
   claim @detector.is_not_started_alone(old @detector, row)
+  claim @detector.is_not_started_by_stale_votes(old @detector, row)
+  claim @detector.is_on_own_votes_without_span(old @detector)
   claim @detector.is_not_hiding_tremor(old @detector)
   claim @detector.is_not_ended_by_silence(old @detector, row)
 
