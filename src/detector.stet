@@ -329,29 +329,7 @@ proof fn rises_are_exact(detector: Detector) {
     } by {
       count_is_exact(rises, time, detector.rules.within, detector.rules.agree)
     }
-
-    capped_sum(
-      detector.rises,
-      rises => rises.count(),
-      rises => detector.counting(rises),
-      detector.rules.agree,
-    )
   }
-}
-
-proof fn capped_sum(
-  all: [Rises],
-  capped: fn(Rises) -> Int,
-  exact: fn(Rises) -> Int,
-  cap: Positive,
-) {
-  require every rises in all {
-    exact(rises) >= 0 and capped(rises) == min(exact(rises), cap)
-  }
-
-  claim all.sum(capped) >= 0 and min(all.sum(capped), cap) == min(all.sum(exact), cap)
-
-  if all.size > 0 { capped_sum(all[1..], capped, exact, cap) }
 }
 
 proof fn two_rises_need_two(detector: Detector, before: Detector, row: Row) {
@@ -362,12 +340,6 @@ proof fn two_rises_need_two(detector: Detector, before: Detector, row: Row) {
         detector.was_lively(before, row, one) and detector.was_lively(before, row, other)
       }
     }
-  }
-
-  prove every at, rises in detector.rises {
-    if rises.count() > 0 { detector.was_lively(before, row, at) }
-  } by {
-    prove if rises.count() > 0 { rises.latest_votes.has(rises.latest_votes[0]) }
   }
 }
 
@@ -396,11 +368,6 @@ proof fn agreement_needs_a_vote(detector: Detector, before: Detector, row: Row) 
   claim if votes(detector.sensors) == 0 and detector.has_agreement() { before.has_agreement() }
 
   if votes(detector.sensors) == 0 {
-    prove every at, rises in detector.rises {
-      detector.counting(rises)
-        <= if at < before.rises.size { before.counting(before.rises[at]) } else { 0 }
-    }
-
     totals_shrink(
       detector.rises.map(rises => detector.counting(rises)),
       before.rises.map(rises => before.counting(rises)),

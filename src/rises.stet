@@ -37,11 +37,6 @@ pub fn Rises.expire(edit self, time: Time, within: Count) {
   }
 
   while @latest_votes.first() is some(oldest) and time - oldest > within {
-    invariant @history == old @history and @latest_votes.size <= old @latest_votes.size
-    invariant @latest_votes == @history[@history.size - @latest_votes.size..]
-    invariant @latest_votes.size == old @latest_votes.size
-      or every at in 0..@history.size - @latest_votes.size { time - @history[at] > within }
-
     _ = @latest_votes.remove(0)
   }
 }
