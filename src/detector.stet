@@ -55,33 +55,19 @@ pub fn Detector.observe(edit self, row: Row) {
   proof only_own_votes_count(self, old self, row)
   proof agreement_needs_a_vote(self, old self, row)
 
-  voting = @sensors.count(sensor => sensor.is_voting())
-
-  // A settled sensor that misses a few samples is still there, or each one would restart the tail.
-  present = @sensors.count(sensor => {
-    sensor.shaking is not none or sensor.was_settled_within(@rules.tail, row.time)
-  })
-
   // A sustained sensor always votes.
-  prove if old @in_event { voting >= sustained(@sensors, old self) }
+  prove if old @in_event { votes(@sensors) >= sustained(@sensors, old self) }
 
-  // Unless some sensor is settled, all that are present vote.
-  prove if voting < present {
+  // Unless some sensor is settled, all that are left vote.
+  prove if votes(@sensors) < @sensors.count(sensor => is_left(sensor, row.time, @rules.tail)) {
     @sensors.any(sensor => sensor.heard is not none and not sensor.is_raised)
   }
 
   // A row with no samples says no more about the ground than a gap does.
   if @in_event and not row.has_samples() { return }
 
-  // If a quake silences some of the sensors, those that are left are enough to go on with.
-  is_shaking = if @in_event {
-    voting >= present.clamp(1, @rules.agree)
-  } else {
-    do_rises_agree(@rises, @rules.agree)
-  }
-
+  is_shaking = if @in_event { @do_votes_hold_event(row.time) } else { @do_rises_agree() }
   prove @in_event or is_shaking == @has_agreement()
-  prove not @in_event or is_shaking == holds_event(@sensors, @rules, row.time)
   if is_shaking {
     (@in_event, @calm_rows) = (true, 0)
   } else if @in_event and @calm_rows < @rules.tail {
@@ -91,12 +77,13 @@ pub fn Detector.observe(edit self, row: Row) {
     spec judged = @sensors
     for edit sensor in @sensors { sensor.learn(@rules.tuning) }
     prove votes(@sensors) == votes(judged)
+    prove sustained(@sensors, old self) == sustained(judged, old self)
     prove holds_event(@sensors, @rules, row.time) == holds_event(judged, @rules, row.time)
   }
 }
 
-// Gives each sensor its sample, and brings its rises up to date.
-fn Detector.take_votes(edit self, row: Row) {
+// Gives each sensor its sample, and brings its rises up to date. It's inline for speed.
+inline fn Detector.take_votes(edit self, row: Row) {
   require row.samples.size >= @sensors.size
   claim self == Detector { ..old self, sensors: @sensors, rises: @rises, previous: row.time }
   claim @has_judged_each_sensor(old self, row) and @has_followed_rises(old self, row)
@@ -128,9 +115,23 @@ fn Detector.take_votes(edit self, row: Row) {
 }
 
 // However often one sensor rises, it can't agree with itself.
-fn do_rises_agree(all: [Rises], agree: Positive) -> Bool {
-  all.sum(rises => i128(rises.count())) >= agree
-    and all.count(rises => rises.count() > 0) >= min(agree, 2)
+fn Detector.do_rises_agree(self) -> Bool {
+  @rises.sum(rises => i128(rises.count())) >= @rules.agree
+    and @rises.count(rises => rises.count() > 0) >= min(@rules.agree, 2)
+}
+
+fn Detector.do_votes_hold_event(self, time: Time) -> Bool {
+  claim result == holds_event(@sensors, @rules, time)
+
+  voting = @sensors.count(sensor => sensor.is_voting())
+
+  // A settled sensor that misses a few samples is still there, or each one would restart the tail.
+  present = @sensors.count(sensor => {
+    sensor.shaking is not none or sensor.was_settled_within(@rules.tail, time)
+  })
+
+  // If a quake silences some of the sensors, those that are left are enough to go on with.
+  voting >= present.clamp(1, @rules.agree)
 }
 
 // Returns the sensors that have a rise that counts, numbered from 1.
