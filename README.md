@@ -48,7 +48,7 @@ the two rows before it.
 | `quiet FIRST LAST MIN..MAX/COUNT…` | A summary of the rows from FIRST to LAST, for each sensor. A count below the number of rows means missing samples, and `-` means none at all. During an event, only rows with no samples at all are summarized. |
 | `gap FIRST LAST` | Nothing was recorded from FIRST to LAST. |
 | `rewind FROM TO` | The clock stood still or went back. The rows on both sides are kept. |
-| `event TIME sensors N…` | These sensors, counted from 1, started an event at TIME. The lead-up comes next. |
+| `event TIME sensors N…` | The rises of these sensors, counted from 1, started an event at TIME. The lead-up comes next. |
 | `settled TIME` | The event is over, and TIME is the first row after it. |
 
 ## Options
@@ -59,7 +59,8 @@ suit 100 samples a second.
 | Option | Default | Meaning |
 |-|-|-|
 | `--sensors N` | required | How many samples each row has. |
-| `--agree N` | 2 | How many sensors have to be raised at once to start an event. |
+| `--agree N` | 2 | How many rises have to count at once to start an event, and how many sensors keep it going. |
+| `--within N` | 0 | How long a rise goes on counting after its latest vote. At 0, sensors have to be raised in the same row. |
 | `--short N` | 100 | How many samples the recent level and the center average over. |
 | `--long N` | 3000 | How many samples the background averages over. A sensor can't rise until it has given this many. |
 | `--on RATIO` | 4 | A sensor rises at this many times its background, |
@@ -78,6 +79,18 @@ learned during an event. Outside one, once a sensor has learned `--long` samples
 - Otherwise, if its recent level, counting the new sample, is at or above its settling level, the
   background averages in that level in place of the sample's shaking. So a tremor or a large glitch
   only lifts it slowly.
+
+A *rise* is one spell of being raised, and a raised sensor *votes* in each row where it has a
+sample. Outside an event, a rise counts while the row's time is at most `--within` after its latest
+vote, even if its sensor has since settled or gone silent. So at 100 samples a second,
+`--within 400` lets a brief quake reach the next sensor 4 s later.
+- An event starts in the first row where `--agree` rises count. If that's above 1, they can't all be
+  one sensor's. The event then goes on and winds down on each row's own votes.
+- A gap uses up `--within`. Votes from before a rewind don't count after it, and nor do those from
+  before or during an event, once it's over. Those in the row that `settled` names do.
+
+Keep `--lead` well above `--within`, so that the first rise is copied too. The lead-up is counted
+back from the row that starts the event.
 
 Keep `--long` well above `--on` times `--short`. Otherwise the background keeps pace with the recent
 level, and tremors are missed with no warning. With the other defaults, `--short 750` misses a
@@ -157,7 +170,9 @@ Failed reads, lost output and signals end it as they do the filter.
   event.
 - An event winds down once too few sensors vote, unless they're all that are left. So if one of two
   shaking sensors dies while a third is calm, the tremor is only summarized after the tail.
-- Sensors have to share a row to agree. If they take turns, no event starts.
+- Without `--within`, sensors have to share a row to agree. If they take turns, no event starts.
+- With it, unrelated knocks on two sensors can start an event. Even at `--agree 3` or more, two
+  sensors are enough if they rise often enough between them.
 - Any word but `-` or `NaN` in place of a sample damages the line, and the other sensors' samples
   on it are skipped too.
 - CR alone doesn't end a line. Such input is held in memory until it ends, and none of it is sent.
@@ -191,8 +206,12 @@ Proved of that filter, for every row that it's given:
   background rises with every sample that isn't in the rest of a flat spell.
 - A sensor that has its background rises at exactly `--on`, and then votes down to exactly `--off`,
   in an event or outside one. Outside one, it has to rise afresh after a long silence.
-- An event starts exactly when enough sensors vote for it. If `--agree` is above 1, at least two
-  sensors gave a sample in that row and have recent levels above their backgrounds.
+- An event starts exactly when `--agree` rises count, from at least two sensors if that's above 1. At
+  `--within 0`, that's exactly when `--agree` sensors vote in one row.
+- A vote never helps to start an event more than `--within` after its time, or across a rewind or an
+  earlier event.
+- If `--agree` is above 1, no event starts unless two sensors have each given a sample that left its
+  recent level above its background, in that row or no more than `--within` before it.
 - An event goes on while `--agree` sensors vote, or while some vote and the rest have gone silent,
   which for a settled sensor takes longer than `--tail`. Then it goes on for `--tail` rows that have
   samples. A row with no samples never ends it.
@@ -201,8 +220,8 @@ Proved of that filter, for every row that it's given:
   their backgrounds or more.
 - A row in an event is copied at once if it has a sample, after its lead-up of up to `--lead` rows.
   No other is copied.
-- There's one `event` line, naming the sensors that voted, when an event starts, and one `settled`
-  line when it ends.
+- There's one `event` line, naming the sensors whose rises count, when an event starts, and one
+  `settled` line when it ends.
 
 These rules are about levels and votes. It isn't proved that every tremor raises a sensor, or that
 every event ends, and the limits above have cases where they don't.
