@@ -184,55 +184,63 @@ Failed reads, lost output and signals end it as they do the filter.
 - The check is for accidents. About one in 2^32 badly garbled lines passes it, and anyone can forge it.
 
 ## What's proved, and what's tested
-Proved of the command at the post, unless a write fails or the program is killed:
-- It reads until the input ends, a read fails or a signal stops it. A line that spells a row is
-  always read as that row once its LF has come. No other line gives one, and nor does a line with
-  no ending.
-- However the reading ends, each row is either copied exactly or counted in one summary, in order.
-  Each gap or rewind is stated exactly, in its place. Nothing is left unsent.
+What's proved of either end holds unless a write fails or the program is killed. It's killed if it
+still can't send 30 seconds after a signal to stop, and what it held is then lost.
+
+Proved of the command at the post:
+- It reads until the input ends, a read fails or a signal stops it. Each line that it reads gives the
+  row that it spells, if it spells one. A line with no ending never gives a row.
+- However the reading ends, each row that was read is either copied exactly or counted in one
+  summary, in order. Each gap or rewind is stated exactly, in its place. Nothing is left unsent.
 - A summary covers consecutive rows, and has each sensor's true minimum, maximum and count.
 - Without `--pack`, the text that's written is exactly those lines, and a copied row reads back as
   the same row. With it, the text is whole lines that unpack to exactly those, byte for byte.
-- All the rows go through one filter, which is made with the options' values.
+- The rules below are applied to every row, with the options' values.
 
-Proved of that filter, for every row that it's given:
-- Each sensor is judged on its own sample. Its center and its recent and background levels are the
-  moving averages described above, to within a rounding of 2^-32 counts at each step. That includes
-  the settling level, and that the rest of a flat spell leaves the background unchanged.
-- Once a sensor has its background, no sample, however large, counts in it for more than the
-  settling level. The exception is one that leaves the recent level below that, which can count for
-  up to `--short` times as much.
-- Outside an event, while such a sensor's recent level is at or above its settling level, its
-  background rises with every sample that isn't in the rest of a flat spell.
-- A sensor that has its background rises at exactly `--on`, and then votes down to exactly `--off`,
-  in an event or outside one. Outside one, it has to rise afresh after a long silence.
-- An event starts exactly when `--agree` rises count, from at least two sensors if that's above 1. At
+Proved of each sensor:
+- It's judged on its own samples. Its center and its recent and background levels follow the rules
+  under Options, to within a rounding of 2^-32 counts at each step. The background is a plain mean
+  until it has `--long` samples, and the rest of this list only applies after that.
+- It rises when its recent level reaches `--on` times the larger of its background and `--floor`.
+  It then votes until that level falls below its settling level. Outside an event, it has to rise
+  afresh if two of its samples are more than `--short` apart.
+- A large sample counts in the background for no more than the settling level. A spike that's too
+  small to lift the recent level that far can count for up to `--short` times as much.
+- The rest of a flat spell, after its first `--short` samples, leaves the background unchanged.
+- Outside an event, any other sample lifts the background if it leaves the recent level at or above
+  the settling level.
+
+Proved of events:
+- One starts exactly when `--agree` rises count, from at least two sensors if that's above 1. At
   `--within 0`, that's exactly when `--agree` sensors vote in one row.
-- A vote never helps to start an event more than `--within` after its time, or across a rewind or an
+- If `--agree` is above 1, one sensor alone can't start one. Two have to have been above their
+  backgrounds, in that row or no more than `--within` before it.
+- A vote never helps to start one more than `--within` after its time, or across a rewind or an
   earlier event.
-- If `--agree` is above 1, no event starts unless two sensors have each given a sample that left its
-  recent level above its background, in that row or no more than `--within` before it.
-- An event goes on while `--agree` sensors vote, or while some vote and the rest have gone silent,
-  which for a settled sensor takes longer than `--tail`. Then it goes on for `--tail` rows that have
-  samples. A row with no samples never ends it.
-- No sensor's background changes during an event. However long the event has lasted, it doesn't wind
-  down while `--agree` raised sensors give samples and keep their recent levels at `--off` times
-  their backgrounds or more.
-- A row in an event is copied at once if it has a sample, after its lead-up of up to `--lead` rows.
-  No other is copied.
-- There's one `event` line, naming the sensors whose rises count, when an event starts, and one
-  `settled` line when it ends.
+- It goes on while `--agree` sensors vote in each row, or while some vote and the rest are silent. A
+  settled sensor only counts as silent after more than `--tail` with no sample.
+- After that it goes on for `--tail` rows that have samples. A row with no samples never ends it.
+- No background changes during it. However long it has lasted, it doesn't wind down while `--agree`
+  raised sensors give samples and stay at or above their settling levels.
+- Each of its rows that has a sample is copied, and so is its lead-up of up to `--lead` rows. No
+  other row is.
+- There's one `event` line when it starts, naming the sensors whose rises count, and one `settled`
+  line when it ends.
 
-These rules are about levels and votes. It isn't proved that every tremor raises a sensor, or that
-every event ends, and the limits above have cases where they don't.
+These rules are about levels and votes. It isn't proved that every tremor starts an event, that the
+event lasts as long as the tremor, or that it ever ends. The limits above and REVIEWS.md have cases
+where they don't.
 
-Proved of `--unpack`, unless a write fails or the program is killed:
+Proved of `--unpack`:
 - It never takes a line that has no ending. A damaged line adds nothing to the output, and changes
   nothing about the lines after it.
 - A good line with any one byte changed is no longer a good line.
 - Every good line is written in full, whatever came before it, unless it repeats the last good one.
-- `restart` and `lost` follow from the good lines' numbers, so lines lost between two good lines of
-  one run are stated with their exact count. Nothing else is written.
+  But if the radio loses an LF, the lines on both sides of it arrive as one damaged line.
+- If lines arrive in the order that they were sent, those lost between two good lines of one run are
+  stated with their exact count. A line that comes late is taken for a restart, and the `lost` counts
+  are then too high.
+- Nothing is written but the good lines, `restart` and `lost`.
 
 No index, overflow or contract in this program's own code can fail, short of counting 2^56 lines.
 Two panics that no run should reach are checked at run time: a summary of 2^63 rows, and an empty
@@ -241,8 +249,8 @@ the length of a line.
 
 The proofs begin at the lines and options that Stet's library hands over, and end at the bytes that
 it's asked to write. These are only tested:
-- which input is opened, the options' defaults and limits, messages and exit codes
-- that a last line with no ending is reported
+- which end runs and which input it opens, the options' defaults and limits, and exit codes
+- messages, and that every damaged line is reported
 - that a sensor that turns noisier by itself does settle in the end
 - that a signal stops the reading, and that the link then gets 30 seconds
 - that output doesn't wait for more input, and that a slow link is waited for
