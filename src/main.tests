@@ -186,6 +186,99 @@ test "a sensor that gives NaN doesn't silence the others" with scenarios {
   })
 }
 
+test "a sensor that sticks doesn't end the event, and is still copied" with scenarios {
+  input = """
+    0 0 0
+    1 1 1
+    2 0 0
+    3 500 500
+    4 500 -500
+    5 500 500
+    6 500 -500
+    7 500 500
+    8 500 501
+    9 500 500
+    10 500 501
+
+    """
+  stdout = """
+    quiet 0 1 0..1/2 0..1/2
+    event 3 sensors 1 2
+    2 0 0
+    3 500 500
+    4 500 -500
+    5 500 500
+    6 500 -500
+    7 500 500
+    8 500 501
+    settled 9
+    quiet 9 10 500..500/2 500..501/2
+
+    """
+  with_tool(() => {
+    expect run_command("--sensors 2 --short 1 --long 3 --lead 1 --tail 1", input: input)
+      == CommandResult { stdout }
+  })
+}
+
+test "a sensor stays stuck through a missing sample, until its value changes" with scenarios {
+  input = """
+    0 0 0
+    1 1 1
+    2 0 0
+    3 500 500
+    4 500 -500
+    5 - 500
+    6 500 -500
+    7 501 500
+    8 500 -500
+
+    """
+  stdout = """
+    quiet 0 1 0..1/2 0..1/2
+    event 3 sensors 1 2
+    2 0 0
+    3 500 500
+    4 500 -500
+    5 - 500
+    6 500 -500
+    settled 7
+    quiet 7 8 500..501/2 -500..500/2
+
+    """
+  with_tool(() => {
+    expect run_command("--sensors 2 --short 1 --long 3 --lead 1 --tail 0", input: input)
+      == CommandResult { stdout }
+  })
+}
+
+test "beside a stuck sensor, a calm one still ends the event" with scenarios {
+  input = """
+    0 0 0 0
+    1 1 1 1
+    2 0 0 0
+    3 500 500 1
+    4 500 -500 0
+    5 500 500 1
+    6 500 -500 0
+
+    """
+  stdout = """
+    quiet 0 1 0..1/2 0..1/2 0..1/2
+    event 3 sensors 1 2
+    2 0 0 0
+    3 500 500 1
+    4 500 -500 0
+    settled 5
+    quiet 5 6 500..500/2 -500..500/2 0..1/2
+
+    """
+  with_tool(() => {
+    expect run_command("--sensors 3 --short 1 --long 3 --lead 1 --tail 1", input: input)
+      == CommandResult { stdout }
+  })
+}
+
 const tiny = "--sensors 2 --short 1 --long 8 --lead 2 --tail 1"
 
 // Rows in which two sensors swing this far to each side of 0 in turn.
@@ -464,6 +557,19 @@ test "at the defaults, noise that comes back after 5 flat minutes is no event" {
   })
 
   expect times == []
+}
+
+test "at the defaults, a quake is copied to its end though one of two sensors sticks" {
+  held = each(0, 1234, 8388607)
+  var filter = default_options().filter(), rng = random.new(1)
+  for time in 0..12_000 {
+    strength = if 4000 <= time < 10_000 { 100 } else { 1 }
+    (first, second) = (strength * (rng.below(81) - 40), strength * (rng.below(81) - 40))
+    _ = filter.push(Row { time, samples: [if time < 5000 { first } else { held }, second] })
+    if 4100 <= time < 11_000 { expect filter.detector.in_event }
+  }
+
+  expect not filter.detector.in_event
 }
 
 test "a long --short hides the quakes that README.md warns of" {
