@@ -44,6 +44,7 @@ pub fn Detector.observe(edit self, row: Row) {
   claim @is_on_own_votes_without_span(old self)
   claim @is_not_hiding_tremor(old self)
   claim @is_not_ended_by_silence(old self, row)
+  claim @is_not_ended_by_stuck_sensors(old self)
 
   // An event starts as soon as it can, so its first row has a sample.
   claim not @is_event_overdue()
@@ -256,6 +257,14 @@ pub spec fn Detector.is_not_ended_by_silence(self, before: Detector, row: Row) -
   if not before.in_event or @in_event and @calm_rows <= before.calm_rows { return true }
   row.samples.any(sample => sample is not none)
     and @sensors.any(sensor => sensor.heard is not none and not sensor.is_raised)
+}
+
+// Nor is a held value calm: while some sensor votes, and each of the others is raised or stuck, an
+// event doesn't wind down.
+pub spec fn Detector.is_not_ended_by_stuck_sensors(self, before: Detector) -> Bool {
+  if not before.in_event or @in_event and @calm_rows == 0 { return true }
+  votes(@sensors) == 0
+    or @sensors.any(sensor => not sensor.is_raised and not sensor.is_flat(@rules.tuning))
 }
 
 pub spec fn Detector.is_event_overdue(self) -> Bool { not @in_event and @has_agreement() }

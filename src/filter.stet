@@ -49,6 +49,7 @@ pub fn Filter.push(edit self, row: Row) -> List<Record> {
   claim @detector.is_on_own_votes_without_span(old @detector)
   claim @detector.is_not_hiding_tremor(old @detector)
   claim @detector.is_not_ended_by_silence(old @detector, row)
+  claim @detector.is_not_ended_by_stuck_sensors(old @detector)
 
   // A row with samples in an event is copied at once, after all of its lead-up. No other row is.
   claim copied(result)

@@ -223,7 +223,7 @@ spec fn Sensor.is_stale(self, time: Time, tuning: Tuning) -> Bool {
 }
 
 // Its latest sample equals each of the `short` before it.
-spec fn Sensor.is_flat(self, tuning: Tuning) -> Bool {
+pub spec fn Sensor.is_flat(self, tuning: Tuning) -> Bool {
   latest = @samples.size - 1
   latest >= tuning.short
     and every at in latest - tuning.short..latest { @samples[at] == @samples[latest] }
