@@ -25,6 +25,7 @@
 12. A vote never helps to start an event more than `--within` after its time, or across a rewind or
     an earlier event.
 13. At `--within 0`, the default, only a row's own votes can start an event.
+14. A sensor that's stuck never ends an event while all the others still shake.
 
 ## Other rules
 - Blank lines, and lines that begin with `#`, are ignored. Spaces or tabs separate the numbers.
@@ -45,6 +46,7 @@
 - The row that starts an event never counts toward its tail, however few sensors vote in it.
 - During an event, if fewer than `--agree` sensors are left, it goes on while all of them vote. A
   sensor is left if it gave a sample in that row, or was settled at one no more than `--tail` ago.
+  A stuck one is only left in a row where it votes, and it stays stuck through missing samples.
 - When a sensor's time moves by more than `--short` between two of its samples, its center starts
   afresh. Outside an event, so does its recent level. Its background is always kept.
 - The settling level stands in whether or not the sensor is raised, and for smaller shaking too. A

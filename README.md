@@ -89,6 +89,11 @@ vote, even if its sensor has since settled or gone silent. So at 100 samples a s
 - A gap uses up `--within`. Votes from before a rewind don't count after it, and nor do those from
   before or during an event, once it's over. Those in the row that `settled` names do.
 
+A sensor is *stuck* while its latest sample equals each of its previous `--short` samples. During an
+event, the tail starts again in each row where `--agree` sensors vote, or where some do and they're
+all that are left. A stuck sensor isn't one of those that are left, unless it votes in that row. Its
+samples are still copied, and its rows still count toward the tail.
+
 Keep `--lead` well above `--within`, so that the first rise is copied too. The lead-up is counted
 back from the row that starts the event.
 
@@ -169,7 +174,8 @@ Failed reads, lost output and signals end it as they do the filter.
   defaults takes about 3 minutes for 30 times the noise. Meanwhile a knock on another can start an
   event.
 - An event winds down once too few sensors vote, unless they're all that are left. So if one of two
-  shaking sensors dies while a third is calm, the tremor is only summarized after the tail.
+  shaking sensors dies or sticks while a third is calm, the tremor is only summarized after the
+  tail.
 - Without `--within`, sensors have to share a row to agree. If they take turns, no event starts.
 - With it, unrelated knocks on two sensors can start an event. Even at `--agree 3` or more, two
   sensors are enough if they rise often enough between them.
@@ -217,8 +223,9 @@ Proved of events:
   backgrounds, in that row or no more than `--within` before it.
 - A vote never helps to start one more than `--within` after its time, or across a rewind or an
   earlier event.
-- It goes on while `--agree` sensors vote in each row, or while some vote and the rest are silent. A
-  settled sensor only counts as silent after more than `--tail` with no sample.
+- It goes on while `--agree` sensors vote in each row, or while some vote and the rest are silent or
+  stuck. A settled sensor only counts as silent after more than `--tail` with no sample.
+- It never winds down in a row where some sensor votes and each of the others is raised or stuck.
 - After that it goes on for `--tail` rows that have samples. A row with no samples never ends it.
 - No background changes during it. However long it has lasted, it doesn't wind down while `--agree`
   raised sensors give samples and stay at or above their settling levels.

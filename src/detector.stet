@@ -59,9 +59,11 @@ pub fn Detector.observe(edit self, row: Row) {
   // A sustained sensor always votes.
   prove if old @in_event { votes(@sensors) >= sustained(@sensors, old self) }
 
-  // Unless some sensor is settled, all that are left vote.
-  prove if votes(@sensors) < @sensors.count(sensor => is_left(sensor, row.time, @rules.tail)) {
-    @sensors.any(sensor => sensor.heard is not none and not sensor.is_raised)
+  // Unless some sensor is settled and isn't stuck, all that are left vote.
+  prove if votes(@sensors) < @sensors.count(sensor => is_left(sensor, @rules, row.time)) {
+    @sensors.any(sensor => {
+      sensor.heard is not none and not sensor.is_raised and not sensor.is_flat(@rules.tuning)
+    })
   }
 
   // A row with no samples says no more about the ground than a gap does.
@@ -127,7 +129,9 @@ fn Detector.do_votes_hold_event(self, time: Time) -> Bool {
   voting = @sensors.count(sensor => sensor.is_voting())
 
   // A settled sensor that misses a few samples is still there, or each one would restart the tail.
+  // One that's stuck says no more about the ground than a dead one does.
   present = @sensors.count(sensor => {
+    if sensor.is_stuck(@rules.tuning) { return sensor.is_voting() }
     sensor.shaking is not none or sensor.was_settled_within(@rules.tail, time)
   })
 
@@ -309,11 +313,14 @@ spec fn votes(all: [Sensor]) -> Int { all.count(sensor => sensor.is_voting()) }
 // Enough sensors vote, or else every one that's left does.
 spec fn holds_event(all: [Sensor], rules: Rules, time: Time) -> Bool {
   votes(all) >= rules.agree
-    or votes(all) > 0 and votes(all) >= all.count(sensor => is_left(sensor, time, rules.tail))
+    or votes(all) > 0 and votes(all) >= all.count(sensor => is_left(sensor, rules, time))
 }
 
-// It gave a sample in this row, or its last one found it settled, no more than a tail ago.
-spec fn is_left(sensor: Sensor, time: Time, tail: Int) -> Bool {
+// It gave a sample in this row, or its last one found it settled, no more than a tail ago. But a
+// stuck sensor is only left if it votes.
+spec fn is_left(sensor: Sensor, rules: Rules, time: Time) -> Bool {
+  if sensor.is_flat(rules.tuning) and not sensor.is_voting() { return false }
+  tail = rules.tail
   sensor.shaking is not none
     or not sensor.is_raised and sensor.heard is some(last) and last - tail <= time <= last + tail
 }

@@ -4,7 +4,7 @@ const tuning = Tuning { short: 1, long: 4, on: 4, off: 2, floor: 1 }
 
 // Each sensor is drawn as a text with a character for each row: a digit for how far its sample
 // moved, or a space for no sample. Returns an E for each row that's in an event. Four flat rows
-// come first.
+// come first. A 1 is calm, and a 0 is stuck.
 fn events(traces: [Text], agree: Positive = 2, tail: Count = 0, within: Count = 0) -> Text {
   var detector = Detector(Rules { tuning, agree, within, tail })
   for time in 0..4 {
@@ -57,12 +57,12 @@ test "beside another sensor's rise, each of a sensor's rises counts" {
 }
 
 test "an event that rises started in turn winds down on each row's own votes" {
-  expect events(["9000000", "0099900"], tail: 1, within: 100) == "..EE..."
+  expect events(["9111111", "1199911"], tail: 1, within: 100) == "..EE..."
 }
 
 test "votes from an event don't count after it, but those in the row that ends it do" {
-  expect events(["99000", "90009"], tail: 1, within: 100) == "EE..."
-  expect events(["99900", "90009"], tail: 1, within: 100) == "EE..E"
+  expect events(["99111", "91119"], tail: 1, within: 100) == "EE..."
+  expect events(["99911", "91119"], tail: 1, within: 100) == "EE..E"
 }
 
 test "an event goes on for its tail, which more shaking starts again" {
@@ -71,27 +71,29 @@ test "an event goes on for its tail, which more shaking starts again" {
 }
 
 test "a sensor that stays noisy can't hold an event open" {
-  expect events(["99999", "99000", "00000"]) == "EE..."
+  expect events(["99999", "99111", "11111"]) == "EE..."
 }
 
 test "a noisy sensor can't hold an event open when a settled one misses a sample" {
-  expect events(["9999999999", "900 00 00 "], tail: 3) == "EEEE......"
+  expect events(["9999999999", "911 11 11 "], tail: 3) == "EEEE......"
 }
 
 type Step = Int where 0 <= it <= 9
 
-// The first two sensors do anything. The third is calm, and misses up to `tail` samples at a time.
+// The first two sensors do anything. The third is calm or stuck, and misses up to `tail` samples at
+// a time.
 test "a settled sensor's brief dropouts change no event" (
   steps: List<(Step, Step?, Bool)>,
   agree: Small,
   tail: Small,
 ) {
-  var first = "9", second = "9", steady = "0", patchy = "0"
+  third = each("0", "1")
+  var first = "9", second = "9", steady = "{third}", patchy = "{third}"
   for (one, other, is_missed) in steps {
     first.add("{one}")
     second.add(if other is some(step) { "{step}" } else { " " })
-    steady.add("0")
-    patchy.add(if is_missed and not patchy.ends_with(" ".repeat(tail)) { " " } else { "0" })
+    steady.add(third)
+    patchy.add(if is_missed and not patchy.ends_with(" ".repeat(tail)) { " " } else { third })
   }
 
   expect events([first, second, patchy], 1 + agree, tail)
@@ -102,13 +104,23 @@ test "the last sensor that reports can carry an event on" {
   expect events(["99990", "9    ", "9    "]) == "EEEE."
 }
 
+test "a stuck sensor isn't one of those that are left" {
+  expect events(["99991", "90000"]) == "EEEE."
+  expect events(["99991", "90000", "00000"]) == "EEEE."
+  expect events(["99999", "90010"]) == "EEE.."
+}
+
+test "rows in which every sensor is stuck count toward the tail" {
+  expect events(["90000", "90000"], tail: 2) == "EEE.."
+}
+
 test "rows with no samples don't count toward the tail, or start it again" {
   expect events(["9    ", "9    "], tail: 1) == "EEEEE"
   expect events(["90   000", "90   000"], tail: 2) == "EEEEEE.."
 }
 
 test "a sensor that dies before it rises doesn't cut an event short" {
-  expect events(["9999990", "9      ", "0      "], tail: 2) == "EEEEEEE"
+  expect events(["9999990", "9      ", "1      "], tail: 2) == "EEEEEEE"
 }
 
 test "a long tremor can't hide itself" {

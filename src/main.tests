@@ -470,37 +470,47 @@ test "a vote doesn't count across a rewind" with scenarios {
   })
 }
 
+const endless_span = "--sensors 3 --short 1 --long 3 --lead 0 --tail 2 --within 9223372036854775807"
+
 test "a vote doesn't count across an event, however long --within is" with scenarios {
   input = """
     0 0 0 0
-    1 0 0 0
+    1 1 1 1
     2 0 0 0
-    3 50 0 0
-    4 50 60 0
-    5 0 60 0
-    6 0 60 0
-    7 0 60 70
-    8 0 60 70
+    3 50 1 1
+    4 51 60 0
+    5 0 61 1
+    6 1 60 0
+    7 0 61 70
+    8 1 60 71
     9 0 0 70
-    10 0 0 70
+    10 1 1 71
 
     """
   stdout = """
-    quiet 0 3 0..50/4 0..0/4 0..0/4
+    quiet 0 3 0..50/4 0..1/4 0..1/4
     event 4 sensors 1 2
-    4 50 60 0
-    5 0 60 0
-    6 0 60 0
+    4 51 60 0
+    5 0 61 1
+    6 1 60 0
     settled 7
-    quiet 7 8 0..0/2 60..60/2 70..70/2
+    quiet 7 8 0..1/2 60..61/2 70..71/2
     event 9 sensors 2 3
     9 0 0 70
-    10 0 0 70
+    10 1 1 71
 
     """
-  options = "--sensors 3 --short 1 --long 3 --lead 0 --tail 2 --within 9223372036854775807"
   with_tool(() => {
-    expect run_command(options, input: input) == CommandResult { stdout }
+    expect run_command(endless_span, input: input) == CommandResult { stdout }
+  })
+}
+
+test "while the other sensors are stuck, each one's vote keeps an event going" with scenarios {
+  calm = "0 0 0 0\n1 0 0 0\n2 0 0 0\n3 50 0 0\n"
+  copied = "4 50 60 0\n5 0 60 0\n6 0 60 0\n7 0 60 70\n8 0 60 70\n9 0 0 70\n10 0 0 70\n"
+  stdout = "quiet 0 3 0..50/4 0..0/4 0..0/4\nevent 4 sensors 1 2\n{copied}"
+  with_tool(() => {
+    expect run_command(endless_span, input: calm + copied) == CommandResult { stdout }
   })
 }
 

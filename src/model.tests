@@ -96,6 +96,10 @@ data Gauge {
   rises: Int = 0,  // how many times it has risen
 }
 
+fn Gauge.is_stuck(self, tuning: Tuning) -> Bool {
+  @samples.size > tuning.short and Set.of(@samples.last_items(tuning.short + 1)).size == 1
+}
+
 // Sensors and each one's rises are numbered from 1.
 data Vote { time: Int, sensor: Int, rise: Int }
 
@@ -140,7 +144,8 @@ fn model_events(rows: [Row], rules: Rules) -> List<List<Int>?> {
     }
 
     one_is_settled = gauges.any(gauge => {
-      not gauge.is_raised and gauge.heard is some(heard) and (heard - row.time).abs() <= rules.tail
+      if gauge.is_raised or gauge.is_stuck(tuning) { return false }
+      gauge.heard is some(heard) and (heard - row.time).abs() <= rules.tail
     })
 
     fresh = votes.filter(vote => row.time - vote.time <= rules.within)
@@ -159,8 +164,7 @@ fn model_events(rows: [Row], rules: Rules) -> List<List<Int>?> {
     events.push(none)
     for (sensor, distance) in distances {
       edit learner = gauges[sensor]
-      is_flat = Set.of(learner.samples.last_items(tuning.short + 1)).size == 1
-      if learner.samples_learned >= tuning.long and is_flat { continue }
+      if learner.samples_learned >= tuning.long and learner.is_stuck(tuning) { continue }
 
       settling = max(learner.background, tuning.floor << 32) * tuning.off.units  // in hundredths
       is_unsettled = learner.samples_learned >= tuning.long and learner.recent * 100 >= settling

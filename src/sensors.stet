@@ -47,6 +47,13 @@ pub fn Sensor.new() -> Sensor {
 // A raised sensor doesn't vote in a row that it has no sample in.
 pub fn Sensor.is_voting(self) -> Bool { @is_raised and @shaking is not none }
 
+// Says whether its latest sample equals each of the `short` before it.
+pub fn Sensor.is_stuck(self, tuning: Tuning) -> Bool {
+  claim result == @is_flat(tuning)
+
+  @run_length > tuning.short
+}
+
 // Says whether it wasn't raised at its latest sample, and that came within `span` of this time.
 pub fn Sensor.was_settled_within(self, span: Count, time: Time) -> Bool {
   not @is_raised and @heard is some(last) and (time - last).abs() <= span
@@ -112,7 +119,7 @@ pub fn Sensor.learn(edit self, tuning: Tuning) {
   shaking = @shaking else return
 
   // A value that the logger holds isn't calm ground. Noise would look like a tremor beside it.
-  if @learned >= tuning.long and @run_length > tuning.short { return }
+  if @learned >= tuning.long and @is_stuck(tuning) { return }
 
   is_unsettled = @has_reached(tuning.off, tuning)
   @learned = min(@learned, tuning.long - 1) + 1
