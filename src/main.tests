@@ -1,6 +1,7 @@
 // These tests run the real main on a simulated machine.
 import random
 import system
+import tasks
 import unix
 import server/scenarios { CommandResult, becomes_true, run_command, start_command }
 import ./model
@@ -740,20 +741,42 @@ test "a failed read sends what's held, but not half a line" with scenarios {
   })
 }
 
-// A link that takes this long to accept each write.
-type SlowLink { delay: Duration }
+// A link that makes room for `gulp` more bytes after each pause, until it has taken `most`.
+type SlowLink {
+  pause: Duration,
+  gulp: Size = 1000,
+  most: Size = Size.largest(),
+  opened: MonotonicTime,
+  taken: Int = 0,
+}
 
 SlowLink is Stdout {
-  fn write_unbuffered(self, data: [u8], more_ms: Int) -> Stdout.write_unbuffered {
-    _ = tasks.sleep(@delay)
-    Stdout.write_unbuffered(data, more_ms)
+  fn write_unbuffered(edit self, data: [u8], _more_ms: Int) -> Stdout.write_unbuffered {
+    var count = 0
+    loop {
+      pauses = (Clock.monotonic() - @opened) / @pause
+      part = data[count..].first_items(min(pauses * @gulp, @most) - @taken)
+      if not part.is_empty() {
+        written = tasks.uncanceled(forever, () => Stdout.write_unbuffered(part, 0))
+        expect written is :done
+      }
+
+      count += part.size
+      @taken += part.size
+      if count == data.size { return :done }
+
+      ended = tasks.sleep(@opened + @pause * (pauses + 1) - Clock.monotonic())
+      if ended is :woke { continue }
+      if count > 0 { return :torn(count) }
+      return if ended is :canceled { :canceled } else { :timed_out }
+    }
   }
 
   forward write, flush
 }
 
-fn main_on_slow_link(delay: Duration) -> u8 {
-  with Stdout = SlowLink { delay } { main() }
+fn main_on_slow_link(pause: Duration, gulp: Size = 1000, most: Size = Size.largest()) -> u8 {
+  with Stdout = SlowLink { pause, gulp, most, opened: Clock.monotonic() } { main() }
 }
 
 test "without a signal, a link that's down for a day loses nothing" with scenarios {
@@ -764,9 +787,9 @@ test "without a signal, a link that's down for a day loses nothing" with scenari
   })
 }
 
-test "after a signal, the link gets 30 seconds and no more" with scenarios {
+test "after a signal, a link that takes nothing gets 30 seconds and no more" with scenarios {
   (delay, sent) = each((29.5s, "quiet 0 1 1..3/2 2..4/2\n"), (30.5s, ""))
-  scenarios.run(() => main_on_slow_link(delay), autostart: false, () => {
+  scenarios.run(() => main_on_slow_link(1s + delay), autostart: false, () => {
     process = start_command("--sensors 2")
     process.type_text("0 1 2\n1 3 4\n")
     expect process.wait_for_exit(1s) is none
@@ -775,6 +798,70 @@ test "after a signal, the link gets 30 seconds and no more" with scenarios {
     expect process.wait_for_exit(29s) is none
     expect process.wait_for_exit(2s) == 143
     expect process.stdout() == sent
+  })
+}
+
+type End = plain | packing | unpacking
+
+// All of an input of this size has been read before anything is sent.
+const first_read = 4096
+
+// Returns the arguments and the input that make this end write a random recording, and its output.
+fn End.example(self, edit rng: random.Rng) -> (Text, Text, Text) {
+  rows = model.long_recording(edit rng)[..200]
+  settings = random_settings(edit rng)
+  input = with_endings(rows.map(row => row.line()))
+  expect input.size <= first_read
+
+  plain = model.output(rows, settings)
+  var packed = model.packed(plain, 50)
+  while self is :unpacking and packed.sum(sent => sent.line.size + 1) > first_read {
+    _ = packed.pop()
+  }
+
+  packed_text = with_endings(packed.map(sent => sent.line))
+  match self {
+    :plain => (arguments(settings), input, with_endings(plain))
+    :packing => ("{arguments(settings)} --pack 50", input, packed_text)
+    :unpacking => ("--unpack", packed_text, with_endings(packed.flat_map(sent => sent.plain)))
+  }
+}
+
+const stop_signals: List<(unix.SignalKind, Int)> = [(:term, 143), (:int, 130), (:hup, 129)]
+
+test "whenever a signal comes, a link that never pauses for 30 s gets everything" with scenarios {
+  var rng = random.new(each(1..=8))
+  (options, input, output) = each(End.all).example(edit rng)
+  pause = Duration.from_ms(if rng.below(2) == 0 { 29_900 } else { 1000 + rng.below(28_900) })
+  gulp = output.size.ceil_div(3 + rng.below(6))
+  (signal, exit_code) = stop_signals[rng.below(3)]
+  delay = Duration.from_ms(500 + rng.below(2 * pause.ms()))
+  scenarios.run(() => main_on_slow_link(pause, gulp), autostart: false, () => {
+    process = start_command(options)
+    process.type_text(input)
+    expect process.wait_for_exit(delay) is none
+
+    process.signal(signal)
+    expect process.wait_for_exit(5m) == exit_code
+    expect process.stdout() == output and process.stderr() == ""
+  })
+}
+
+test "a link that dies is given up 30 s after its last byte or the signal" with scenarios {
+  var rng = random.new(1)
+  (options, input, output) = each(End.all).example(edit rng)
+
+  // The link takes 10 bytes at each of 20, 40 and 60 s.
+  (signal_at, end_at) = each((1s, 90s), (50s, 90s), (70s, 100s), (1h, 1h + 30s))
+  scenarios.run(() => main_on_slow_link(20s, gulp: 10, most: 30), autostart: false, () => {
+    process = start_command(options)
+    process.type_text(input)
+    expect process.wait_for_exit(signal_at) is none
+
+    process.signal(:term)
+    expect process.wait_for_exit(end_at - signal_at - 100ms) is none
+    expect process.wait_for_exit(600ms) == 143
+    expect process.stdout() == output[..30]
   })
 }
 
