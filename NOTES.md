@@ -5,6 +5,9 @@
   rule 4. The rule is kept: if `--agree` is above 1, the rises that count have to come from at least
   two sensors. Otherwise they count as the ticket says, so at `--agree 3`, two rises of one sensor
   and one of another start an event. Should it take `--agree` different sensors instead?
+- A second Ctrl-C has always ended the program at once, and the ticket for rule 15 doesn't name it.
+  So it still does, and what's held is then lost. A second SIGTERM or SIGHUP changes nothing. Should
+  a second Ctrl-C be ignored too?
 
 ## Rules that always hold
 1. Every sample of an undamaged line is either copied exactly or counted in one summary, in the
@@ -26,6 +29,7 @@
     an earlier event.
 13. At `--within 0`, the default, only a row's own votes can start an event.
 14. A sensor that's stuck never ends an event while all the others still shake.
+15. On a link of 240 bytes a second or more, a signal to stop loses no row that was read.
 
 ## Other rules
 - Blank lines, and lines that begin with `#`, are ignored. Spaces or tabs separate the numbers.
@@ -53,7 +57,7 @@
   spike that leaves the recent level below the settling level is learned in full.
 - Nothing is saved between runs. After a restart, the first `--long` rows can't start an event.
 - While the link takes nothing, the filter stops reading and waits, for as long as it takes.
-- After a signal to stop, the link gets 30 seconds to take what's held. A power cut loses it.
+- After a signal to stop, rows that are still unread stay unread. A power cut loses what's held.
 - A row with no samples during an event can't join a block, so it sends the block at once, though
   its own summary comes later. A damaged line of input doesn't send it.
 - A packed line's NUMBER is digits alone, and fits in a signed 64-bit integer. Its BODY isn't empty.

@@ -105,7 +105,12 @@ strong quake is missed: `--short 2000` misses one at 200 times the noise.
 A damaged line is reported on standard error and skipped. The exit code is 1 if there were any, 2 for
 a bad option or input that can't be read, 3 if output was lost, and otherwise 0. At the end of the
 input, after a failed read, and on SIGINT, SIGTERM or SIGHUP, the rows still held are summarized and
-sent. After a signal, the program ends by that signal, even if output was lost.
+sent.
+
+After a signal, it goes on sending for as long as the link keeps taking bytes, and 240 a second is
+enough. It only gives up, and says so, once 30 seconds have passed since the signal in which the link
+took nothing. Either way, it ends by that signal. A second Ctrl-C or SIGKILL ends it at once, so give
+a service manager a stop timeout that's long enough for the link.
 
 Anything after the input's last LF is one damaged line, even if it's only spaces or a comment, since
 it may have been cut short. So is a whole input that has no LF, unless it's empty. To follow a file
@@ -182,6 +187,9 @@ Failed reads, lost output and signals end it as they do the filter.
 - Any word but `-` or `NaN` in place of a sample damages the line, and the other sensors' samples
   on it are skipped too.
 - CR alone doesn't end a line. Such input is held in memory until it ends, and none of it is sent.
+- After a signal, a link only counts as taking bytes when the system accepts more. A full pipe does
+  that every 4,096 bytes, so a reader slower than about 140 bytes a second looks dead. So can a faster
+  one behind a relay or a TCP connection that buffers far more.
 - Packed lines that are lost at the end of a run can't be counted, since no later number shows them.
 - Losses can hide a restart. If the first line that's heard from the new run has a higher number than
   the last from the old one, they look like one run, and any `lost` count is too low.
@@ -190,8 +198,8 @@ Failed reads, lost output and signals end it as they do the filter.
 - The check is for accidents. About one in 2^32 badly garbled lines passes it, and anyone can forge it.
 
 ## What's proved, and what's tested
-What's proved of either end holds unless a write fails or the program is killed. It's killed if it
-still can't send 30 seconds after a signal to stop, and what it held is then lost.
+What's proved of either end holds unless a write fails or the program is killed. Giving up on the
+link after a signal counts as a failed write, and what was held is then lost.
 
 Proved of the command at the post:
 - It reads until the input ends, a read fails or a signal stops it. Each line that it reads gives the
@@ -255,11 +263,11 @@ lead-up where there has to be a row. Running out of memory isn't ruled out, and 
 the length of a line.
 
 The proofs begin at the lines and options that Stet's library hands over, and end at the bytes that
-it's asked to write. These are only tested:
+it says were written. These are only tested:
 - which end runs and which input it opens, the options' defaults and limits, and exit codes
 - messages, and that every damaged line is reported
 - that a sensor that turns noisier by itself does settle in the end
-- that a signal stops the reading, and that the link then gets 30 seconds
+- that a signal stops the reading, and when the link is then given up
 - that output doesn't wait for more input, and that a slow link is waited for
 - the length of summaries, and where `event` and `settled` stand among the other lines
 - where blocks are cut, and that each is sent as soon as it can be

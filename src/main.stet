@@ -5,9 +5,9 @@ must only panic explicitly
 import cli
 import io
 import sockets
-import tasks
 import ./detector { Rules }
 import ./filter { Filter }
+import ./link { WriteFailed, send }
 import ./packing { last_time, recording }
 import ./receiver { Receiver, received, without_cr }
 import ./records { Record, facts, written }
@@ -16,9 +16,6 @@ import ./sender { Sender, unpacks_to }
 import ./sensors { Ratio, Tuning }
 
 const program: Literal = "keep-the-shaking"
-
-// How long a slow link gets, after a signal to stop, to take what the filter still holds.
-const stop_grace = 30s
 
 // Passes ground motion at full detail around tremors, and summarizes the quiet stretches.
 // Each line of input is a sample number and then one integer, or -, for each sensor.
@@ -69,17 +66,6 @@ table Outcome   | exit_code: u8 {
   stopped       | 0  // The program then ends by the signal that stopped it.
 }
 
-type WriteFailed { error: io.Error }
-
-fn send(lines: [u8]) {
-  claim if succeeds { io.printed() == lines }
-
-  if lines.is_empty() { return }
-
-  // A signal stops the reading only, since these lines are no longer held anywhere else.
-  tasks.uncanceled(forever, () => io.write_stdout(lines)) catch error { fail WriteFailed { error } }
-}
-
 fn report_skipped(line_number: Int, reason: LogLine) -> Outcome {
   Log.line("{program}: skipped line {line_number}: {reason}")
   :damaged_lines
@@ -124,7 +110,7 @@ fn feed(
   proved require sender.sent == [] and sender.taken() == []
   claim sender.rows_per_block == old sender.rows_per_block
   claim if succeeds or fails io.Error(_) {
-    io.printed() == sender.sent and sender.taken() + written(ready) == written(records_made())
+    link.taken() == sender.sent and sender.taken() + written(ready) == written(records_made())
   }
 
   claim rows.parse.calls.size == lines_read()
@@ -133,7 +119,7 @@ fn feed(
   var reader = io.reader_or_stdin(options.file?.path())
   var outcome = Outcome.complete, line_number = 0, is_copying = false
   while wait_for_line(edit reader) and reader.read_line() is some(line) {
-    invariant io.printed() == sender.sent and sender.rows_per_block == old sender.rows_per_block
+    invariant link.taken() == sender.sent and sender.rows_per_block == old sender.rows_per_block
     invariant sender.taken() + written(ready) == written(records_made())
     invariant facts(records_made()) + filter.held() == recording(rows_read())
     invariant rows.parse.calls.size == lines_read()
@@ -201,12 +187,14 @@ fn run(options: Options, sensors: Positive) -> Outcome {
   claim before io.Reader.read_line(reader, _) { reader.buffered().has('\n') }
 
   // Unless a write fails, the output is the filter's records, and they account for every row.
-  claim if succeeds and options.pack is none { io.printed() == written(records_made()) }
+  claim if succeeds and options.pack is none { link.taken() == written(records_made()) }
   claim if succeeds and options.pack is not none {
-    io.printed() is some(out) and unpacks_to(out, written(records_made()))
+    unpacks_to(link.taken(), written(records_made()))
   }
 
   claim if succeeds { facts(records_made()) == recording(rows_read()) }
+
+  claim never uses Console except [Stdout.write_unbuffered]
 
   // One filter, set up as the options say, takes them all.
   claim Filter.new.calls.size == 1
@@ -221,12 +209,12 @@ fn run(options: Options, sensors: Positive) -> Outcome {
   spec made = records_made()
   spec read_rows = rows_read()
   prove facts(made) + filter.held() == recording(read_rows)
-  prove io.printed() == sender.sent and sender.taken() + written(ready) == written(made)
+  prove link.taken() == sender.sent and sender.taken() + written(ready) == written(made)
   send(sender.lines(ready, is_copying: false))
-  prove io.printed() == sender.sent and sender.taken() == written(made)
+  prove link.taken() == sender.sent and sender.taken() == written(made)
   rest = filter.finish()
   send(sender.lines(rest, is_copying: false))
-  prove io.printed() == sender.sent and sender.plain == written(made) + written(rest)
+  prove link.taken() == sender.sent and sender.plain == written(made) + written(rest)
   prove records_made() == made + rest
   prove facts(made) + facts(rest) == recording(read_rows) and rows_read() == read_rows
   prove facts(made + rest) == recording(read_rows)
@@ -236,7 +224,8 @@ fn run(options: Options, sensors: Positive) -> Outcome {
 // Each line's plain lines are written before the next is read, so nothing is ever held.
 fn unpack(options: Options) -> Outcome {
   // Unless a write fails, the output is what the rules give for the lines that were read.
-  claim if succeeds or fails io.Error(_) { io.printed() == received(packed_lines_read()).text }
+  claim if succeeds or fails io.Error(_) { link.taken() == received(packed_lines_read()).text }
+  claim never uses Console except [Stdout.write_unbuffered]
 
   // It reads until the input ends or fails, and never takes a line that has no ending.
   claim if succeeds {
@@ -253,7 +242,7 @@ fn unpack(options: Options) -> Outcome {
   // `read_line` would drop a byte-order mark, which no check covers.
   while wait_for_line(edit reader) and reader.read_until('\n') is some(line) {
     invariant receiver.heard == packed_lines_read()
-      and io.printed() == received(receiver.heard).text
+      and link.taken() == received(receiver.heard).text
 
     line_number += 1
     plain = receiver.receive(line.strip_suffix("\r") else line) catch damage {
@@ -272,17 +261,20 @@ fn unpack(options: Options) -> Outcome {
   if receiver.has_lost_lines { :lost_lines } else { outcome }
 }
 
-// Both ends stop in the same ways. Returns the exit code.
+// Both ends stop in the same ways, and only `send` decides when to give up. Returns the exit code.
 fn until_stopped(work: fn() -> Outcome fails WriteFailed) -> u8 {
-  (outcome, stopped_by) = sockets.until_signal([:int, :term, :hup], stop_grace, () => {
+  (outcome, stopped_by) = sockets.until_signal([:int, :term, :hup], forever, () => {
     work() catch failure {
-      Log.line("{program}: output was lost: {failure.error}")
+      Log.line("{program}: output was lost: {failure.reason}")
       Outcome.write_failed
     }
   })
 
-  if stopped_by is some(signal) { Signals.exit_with_signal(signal) }
-  outcome.exit_code
+  signal = stopped_by else return outcome.exit_code
+  Signals.exit_with_signal(signal)
+
+  // After a 0, Stet would report a write that the signal cut short, though its rest was sent.
+  signal.exit_code()
 }
 
 fn main() -> u8 {

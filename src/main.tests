@@ -862,6 +862,22 @@ test "a link that dies is given up 30 s after its last byte or the signal" with 
     expect process.wait_for_exit(end_at - signal_at - 100ms) is none
     expect process.wait_for_exit(600ms) == 143
     expect process.stdout() == output[..30]
+    expect process.stderr() == "keep-the-shaking: output was lost: the link took nothing for 30s\n"
+  })
+}
+
+test "a second signal only cuts the sending short if it's Ctrl-C" with scenarios {
+  (signal, exit_code) = stop_signals[each(0..3)]
+  scenarios.run(() => main_on_slow_link(20s, gulp: 10), autostart: false, () => {
+    process = start_command("--sensors 2")
+    process.type_text("0 1 2\n1 3 4\n")
+    for _ in 0..2 {
+      expect process.wait_for_exit(1s) is none
+      process.signal(signal)
+    }
+
+    expect process.wait_for_exit(1m) == exit_code
+    expect process.stdout() == if signal is :int { "" } else { "quiet 0 1 1..3/2 2..4/2\n" }
   })
 }
 

@@ -11,6 +11,7 @@ from concurrent.futures import ThreadPoolExecutor
 
 FILTER = [os.environ["PROGRAM"], *"--sensors 2 --short 1 --long 3 --lead 150000".split()]
 UNPACK = [os.environ["PROGRAM"], "--unpack"]
+GAVE_UP = b"keep-the-shaking: output was lost: the link took nothing for 30s\n"
 
 
 def terminal():
@@ -33,7 +34,7 @@ def read(link, size):
 def stop(command, open_link):
     """Signals once the link is full. Returns the process, the far end and the first byte sent."""
     far, near = open_link()
-    process = subprocess.Popen(command, stdout=near, stderr=subprocess.DEVNULL)
+    process = subprocess.Popen(command, stdout=near, stderr=subprocess.PIPE)
     os.close(near)
     first = read(far, 1)
     time.sleep(2)
@@ -52,6 +53,7 @@ def check_slow(command, open_link):
         sent += more
     assert sent == expected, (command, open_link, len(sent), len(expected), sent[-30:])
     assert process.wait() == -signal.SIGTERM
+    assert process.stderr.read() == b"", (command, open_link)
 
 
 def check_dead(command, open_link):
@@ -60,6 +62,7 @@ def check_dead(command, open_link):
     try:
         assert process.wait(45) == -signal.SIGTERM
         assert time.monotonic() - start > 29, (command, open_link)
+        assert process.stderr.read() == GAVE_UP, (command, open_link)
     finally:
         process.kill()
 
