@@ -1232,3 +1232,18 @@ test "a bad radio costs only the lines that it spoils, and they're counted" with
     expect ended.stderr.count("skipped") == damaged
   })
 }
+
+test "the 101st damaged line is only counted" with scenarios {
+  flood = "x\n".repeat(101)
+  (options, input) = each(
+    ("--sensors 2", "0 1 2\n{flood}1 3 4\n"),
+    ("--unpack", "{flood}0 quiet 0 1 1..3/2 2..4/2 e2e0a2e9\n"),
+  )
+
+  with_tool(() => {
+    ended = run_command(options, input: input)
+    expect ended.exit_code == 1 and ended.stdout == "quiet 0 1 1..3/2 2..4/2\n"
+    expect ended.stderr.count("skipped line") == 100
+    expect ended.stderr.ends_with("keep-the-shaking: skipped 101 lines in total\n")
+  })
+}
