@@ -1247,3 +1247,73 @@ test "the 101st damaged line is only counted" with scenarios {
     expect ended.stderr.ends_with("keep-the-shaking: skipped 101 lines in total\n")
   })
 }
+
+table Ending   | exit_code: Int | message: Str? {
+  end_of_input | 1              | none
+  cut_line     | 1              | none
+  failed_read  | 2              | "\"standard input\": the system reported an error"
+  lost_output  | 3              | "output was lost: \"standard output\": it's closed"
+  signal       | 143            | none
+}
+
+fn Ending.main(self, input: Str) -> u8 {
+  if self is not :failed_read { return main() }
+  with Stdin = FailingLogger { pieces: input.lines().map(line => "{line}\n") } { main() }
+}
+
+// Runs the command, ends its reading in this way, and expects these messages and no others.
+fn Ending.expect_messages(self, options: Str, input: Str, messages: [Text]) {
+  scenarios.run(() => @main(input), autostart: false, () => {
+    process = start_command(options)
+    if self is :lost_output { process.close_output() }
+    process.type_text(input)
+    _ = process.wait_for_exit(1s)
+
+    if self is :signal { process.signal(:term) } else { process.close_input() }
+    expect process.wait_for_exit(1s) == @exit_code
+    expect process.stderr() == with_endings(messages.map(message => "keep-the-shaking: {message}"))
+  })
+}
+
+// Damaged lines, and the reasons that are given for them.
+const bad_rows: List<(Text, Text)> = [
+  ("x", "the time isn't a whole number from 0 up that fits in 64 bits"),
+  ("0 x 1", "a sample is neither - nor an integer that fits in 64 bits"),
+  ("0 1", "there are fewer samples than sensors"),
+  ("0 1 2 3", "there are more samples than sensors"),
+]
+
+const bad_frames: List<(Text, Text)> = [
+  ("x", "it isn't a number, a body and a check"),
+  ("0 a 00000000", "its check is wrong"),
+  ("1 rows 7 A_ 381f75b3", "its block of rows is malformed"),
+]
+
+test "few damaged lines are reported and all are counted, however the reading ends" with scenarios {
+  (options, bad, good) = each(
+    ("--sensors 2", bad_rows, "0 1 2"),
+    ("--unpack", bad_frames, "0 quiet 0 1 1..3/2 2..4/2 e2e0a2e9"),
+  )
+
+  count = each(1, 99, 100, 101, 999, 1000, 2000)
+  ending = each(Ending.all)
+  var rng = random.new(count), lines = List<Text>(), reports = List<Text>()
+  for _ in 0..count {
+    if rng.below(4) == 0 { lines.push("") }
+    (line, reason) = bad[rng.below(bad.size)]
+    lines.push(line)
+    reports.push("skipped line {lines.size}: {reason}")
+  }
+
+  var input = with_endings(lines + [good])
+  if ending is :cut_line {
+    input.add(good)
+    reports.push("skipped line {lines.size + 2}: it has no line ending")
+  }
+
+  var messages = copy reports.first_items(100)
+  if reports.get(999) is some(thousandth) { messages.push(thousandth) }
+  if ending.message is some(message) { messages.push(message) }
+  if reports.size > 100 { messages.push("skipped {reports.size} lines in total") }
+  ending.expect_messages(options, input, messages)
+}
