@@ -36,6 +36,8 @@
 - Samples are 64-bit integers, and so are times, from 0 up. A copy keeps the value and not the
   spelling, so `+007` is sent as `7`.
 - A line that a signal or a failed read cuts off is dropped, and isn't reported as damaged.
+- The total of skipped lines counts those that were reported too. It comes last, after what's held
+  has been sent and after any other message.
 - A damaged line is skipped whole, so its time shows as a gap if there are rows on both sides of it.
 - The lead-up and the tail are counted in rows, so they reach across gaps. A lead-up doesn't reach
   back into the event before.

@@ -102,10 +102,14 @@ level, and tremors are missed with no warning. With the other defaults, `--short
 sudden one at 6 times the noise. If `--long` is only about `--off` times `--short`, or less, even a
 strong quake is missed: `--short 2000` misses one at 200 times the noise.
 
-A damaged line is reported on standard error and skipped. The exit code is 1 if there were any, 2 for
-a bad option or input that can't be read, 3 if output was lost, and otherwise 0. At the end of the
-input, after a failed read, and on SIGINT, SIGTERM or SIGHUP, the rows still held are summarized and
-sent.
+A damaged line is skipped. A run's first 100 are reported on standard error, and after those only the
+1,000th, the 10,000th and so on. If any went unreported, then however the reading ends, the last
+report is `keep-the-shaking: skipped N lines in total`. So the reports fit in a pipe that nobody
+reads, but a standard error that takes nothing at all can still hold the program up.
+
+The exit code is 1 if any line was damaged, 2 for a bad option or input that can't be read, 3 if
+output was lost, and otherwise 0. At the end of the input, after a failed read, and on SIGINT,
+SIGTERM or SIGHUP, the rows still held are summarized and sent.
 
 After a signal, it goes on sending for as long as the link keeps taking bytes, and 240 a second is
 enough. It only gives up, and says so, once 30 seconds have passed since the signal in which the link
@@ -164,9 +168,9 @@ settled 12
 | `restart` | The numbers went back, so the post has begun a new run. |
 
 Lines end in LF or CR LF. Empty ones are ignored, and so is an exact repeat of the last good one. A
-line with no ending, the wrong form, a wrong check or a malformed block is reported on standard error
-and skipped whole. The exit code is 1 if any line was damaged or lost, and a restart alone is fine.
-Failed reads, lost output and signals end it as they do the filter.
+line with no ending, the wrong form, a wrong check or a malformed block is damaged, and is skipped
+whole. The exit code is 1 if any line was damaged or lost, and a restart alone is fine. It reports
+damage as the filter does, and failed reads, lost output and signals end it in the same ways.
 
 ## Limits
 - An event has no longest length. If enough sensors turn noisier for good, or the only one that's
@@ -265,7 +269,7 @@ the length of a line.
 The proofs begin at the lines and options that Stet's library hands over, and end at the bytes that
 it says were written. These are only tested:
 - which end runs and which input it opens, the options' defaults and limits, and exit codes
-- messages, and that every damaged line is reported
+- messages, which damaged lines are reported, and their total
 - that a sensor that turns noisier by itself does settle in the end
 - that a signal stops the reading, and when the link is then given up
 - that output doesn't wait for more input, and that a slow link is waited for

@@ -17,6 +17,9 @@ import ./sensors { Ratio, Tuning }
 
 const program: Literal = "keep-the-shaking"
 
+// How many of a run's damaged lines are each reported.
+const full_reports = 100
+
 // Passes ground motion at full detail around tremors, and summarizes the quiet stretches.
 // Each line of input is a sample number and then one integer, or -, for each sensor.
 data Options {
@@ -66,9 +69,20 @@ table Outcome   | exit_code: u8 {
   stopped       | 0  // The program then ends by the signal that stopped it.
 }
 
-fn report_skipped(line_number: Int, reason: LogLine) -> Outcome {
-  Log.line("{program}: skipped line {line_number}: {reason}")
+// Counts a damaged line. Few are reported, since a standard error that's full blocks the program.
+fn report_skipped(edit skipped: Size, line_number: Int, reason: LogLine) -> Outcome {
+  skipped += 1
+  if skipped <= full_reports or is_power_of_ten(skipped) {
+    Log.line("{program}: skipped line {line_number}: {reason}")
+  }
+
   :damaged_lines
+}
+
+fn is_power_of_ten(number: Size) -> Bool {
+  var rest = number
+  while rest >= 10 and rest % 10 == 0 { rest /= 10 }
+  rest == 1
 }
 
 fn report_read_error(error: io.Error) -> Outcome {
@@ -102,6 +116,7 @@ fn feed(
   edit filter: Filter,
   edit ready: List<Record>,
   edit sender: Sender,
+  edit skipped: Size,
   options: Options,
   sensors: Positive,
 ) -> Outcome {
@@ -130,7 +145,7 @@ fn feed(
     spec made = records_made()
     line_number += 1
     parsed = rows.parse(line, sensors) catch damage {
-      outcome = report_skipped(line_number, damage.message)
+      outcome = report_skipped(edit skipped, line_number, damage.message)
       none
     }
 
@@ -158,14 +173,14 @@ fn feed(
   // Whatever follows the last LF may have been cut in the middle of a number.
   if not reader.buffered().is_empty() {
     line_number += 1
-    outcome = report_skipped(line_number, "it has no line ending")
+    outcome = report_skipped(edit skipped, line_number, "it has no line ending")
   }
 
   outcome
 }
 
 // However the input ends, all that the filter holds is sent.
-fn run(options: Options, sensors: Positive) -> Outcome {
+fn run(options: Options, sensors: Positive, edit skipped: Size) -> Outcome {
   // Each line that's read is parsed once, and the reading goes on until the input ends or fails.
   claim rows.parse.calls.size == lines_read()
   claim before rows.parse(line, expected) {
@@ -201,7 +216,14 @@ fn run(options: Options, sensors: Positive) -> Outcome {
   claim before Filter.new(rules, lead, summary) { options.are_followed_by(rules, lead, summary) }
 
   var filter = options.filter(), ready = List<Record>(), sender = Sender(options.pack)
-  outcome = feed(edit filter, edit ready, edit sender, options, sensors) catch io.Error(error) {
+  outcome = feed(
+    edit filter,
+    edit ready,
+    edit sender,
+    edit skipped,
+    options,
+    sensors,
+  ) catch io.Error(error) {
     report_read_error(error)
   }
 
@@ -222,7 +244,7 @@ fn run(options: Options, sensors: Positive) -> Outcome {
 }
 
 // Each line's plain lines are written before the next is read, so nothing is ever held.
-fn unpack(options: Options) -> Outcome {
+fn unpack(options: Options, edit skipped: Size) -> Outcome {
   // Unless a write fails, the output is what the rules give for the lines that were read.
   claim if succeeds or fails io.Error(_) { link.taken() == received(packed_lines_read()).text }
   claim never uses Console except [Stdout.write_unbuffered]
@@ -246,7 +268,7 @@ fn unpack(options: Options) -> Outcome {
 
     line_number += 1
     plain = receiver.receive(line.strip_suffix("\r") else line) catch damage {
-      outcome = report_skipped(line_number, damage.message)
+      outcome = report_skipped(edit skipped, line_number, damage.message)
       continue
     }
 
@@ -255,19 +277,24 @@ fn unpack(options: Options) -> Outcome {
 
   if not reader.buffered().is_empty() {
     line_number += 1
-    outcome = report_skipped(line_number, "it has no line ending")
+    outcome = report_skipped(edit skipped, line_number, "it has no line ending")
   }
 
   if receiver.has_lost_lines { :lost_lines } else { outcome }
 }
 
-// Both ends stop in the same ways, and only `send` decides when to give up. Returns the exit code.
-fn until_stopped(work: fn() -> Outcome fails WriteFailed) -> u8 {
+// Both ends stop in the same ways, and only `send` decides when to give up. `work` counts the
+// lines that it skips. Returns the exit code.
+fn until_stopped(work: fn(edit Size) -> Outcome fails WriteFailed) -> u8 {
   (outcome, stopped_by) = sockets.until_signal([:int, :term, :hup], forever, () => {
-    work() catch failure {
+    var skipped: Size = 0
+    ended = work(edit skipped) catch failure {
       Log.line("{program}: output was lost: {failure.reason}")
       Outcome.write_failed
     }
+
+    if skipped > full_reports { Log.line("{program}: skipped {skipped} lines in total") }
+    ended
   })
 
   signal = stopped_by else return outcome.exit_code
@@ -278,7 +305,7 @@ fn until_stopped(work: fn() -> Outcome fails WriteFailed) -> u8 {
 }
 
 fn main() -> u8 {
-  claim before run(given, sensors) {
+  claim before run(given, sensors, _) {
     any cli.read<Options>(_, _, _, _, _) returned options {
       identical(given, options) and options.sensors == sensors
     }
@@ -290,10 +317,12 @@ fn main() -> u8 {
       return cli.report(cli.invalid(program, "--unpack can't be used with {name}"))
     }
 
-    until_stopped(() => unpack(options) catch io.Error(error) { report_read_error(error) })
+    until_stopped((edit skipped) => unpack(options, edit skipped) catch io.Error(error) {
+      report_read_error(error)
+    })
   } else {
     sensors = options.sensors else return cli.report(cli.invalid(program, "--sensors is needed"))
-    until_stopped(() => run(options, sensors))
+    until_stopped((edit skipped) => run(options, sensors, edit skipped))
   }
 }
 

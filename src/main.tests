@@ -1229,7 +1229,8 @@ test "a bad radio costs only the lines that it spoils, and they're counted" with
   with_tool(() => {
     ended = run_command("--unpack", input: heard)
     expect ended.exit_code == 1 and ended.stdout == with_endings(expected)
-    expect ended.stderr.count("skipped") == damaged
+    expect ended.stderr.count("skipped line") == min(damaged, 100)
+    expect ended.stderr.ends_with("skipped {damaged} lines in total\n") == (damaged > 100)
   })
 }
 
@@ -1258,7 +1259,8 @@ table Ending   | exit_code: Int | message: Str? {
 
 fn Ending.main(self, input: Str) -> u8 {
   if self is not :failed_read { return main() }
-  with Stdin = FailingLogger { pieces: input.lines().map(line => "{line}\n") } { main() }
+  pieces = input.lines().chunks(100).map(lines => "{lines.join("\n")}\n")
+  with Stdin = FailingLogger { pieces } { main() }
 }
 
 // Runs the command, ends its reading in this way, and expects these messages and no others.
