@@ -409,6 +409,37 @@ test "a rise counts from its latest vote, though its sensor has gone silent" wit
   })
 }
 
+test "--agree 3 takes three different sensors" with scenarios {
+  two_sensors = """
+    0 0 0 0
+    1 0 0 0
+    2 0 0 0
+    3 50 0 0
+    4 0 0 0
+    5 0 0 0
+    6 50 0 0
+    7 50 60 0
+    8 50 60 0
+
+    """
+  stdout = """
+    quiet 0 7 0..50/8 0..60/8 0..0/8
+    event 9 sensors 1 2 3
+    8 50 60 0
+    9 50 60 70
+    settled 10
+    quiet 10 10 50..50/1 60..60/1 70..70/1
+
+    """
+  options = "--sensors 3 --agree 3 --short 1 --long 3 --lead 1 --tail 0 --within 5"
+  with_tool(() => {
+    expect run_command(options, input: two_sensors)
+      == CommandResult { stdout: "quiet 0 8 0..50/9 0..60/9 0..0/9\n" }
+    expect run_command(options, input: two_sensors + "9 50 60 70\n10 50 60 70\n")
+      == CommandResult { stdout }
+  })
+}
+
 test "a gap uses up --within" with scenarios {
   input = """
     0 0 0 0
