@@ -39,7 +39,7 @@ pub fn Detector.observe(edit self, row: Row) {
   claim @has_followed_votes(old self, row)
   claim @has_learned_unless_frozen(old self)
   claim @has_kept_sensors_useful(old self)
-  claim @is_not_started_alone(old self, row)
+  claim @is_not_started_by_too_few(old self, row)
   claim @is_not_started_by_stale_votes(old self, row)
   claim @is_on_own_votes_without_span(old self)
   claim @is_not_hiding_tremor(old self)
@@ -52,7 +52,6 @@ pub fn Detector.observe(edit self, row: Row) {
 
   @take_votes(row)
   proof rises_are_exact(self)
-  proof two_rises_need_two(self, old self, row)
   proof only_own_votes_count(self, old self, row)
   proof agreement_needs_a_vote(self, old self, row)
 
@@ -215,15 +214,11 @@ pub spec fn Detector.has_kept_sensors_useful(self, before: Detector) -> Bool {
   }
 }
 
-// One sensor alone can't start an event: two have each been above their background, in this row or
-// at a vote that still counts.
-pub spec fn Detector.is_not_started_alone(self, before: Detector, row: Row) -> Bool {
-  if before.in_event or not @in_event or @rules.agree == 1 { return true }
-  any one in 0..@sensors.size {
-    any other in 0..one {
-      @was_lively(before, row, one) and @was_lively(before, row, other)
-    }
-  }
+// No event starts on fewer than `agree` different sensors: that many have each been above their
+// background, in this row or at a vote that still counts.
+pub spec fn Detector.is_not_started_by_too_few(self, before: Detector, row: Row) -> Bool {
+  if before.in_event or not @in_event { return true }
+  range_list(0, @sensors.size).count(at => @was_lively(before, row, at)) >= @rules.agree
 }
 
 // An event takes `agree` of the votes that are held, and none of those is stale.
@@ -345,17 +340,6 @@ proof fn rises_are_exact(detector: Detector) {
       rises.count() == min(detector.counting(rises), detector.rules.agree)
     } by {
       count_is_exact(rises, time, detector.rules.within, detector.rules.agree)
-    }
-  }
-}
-
-proof fn two_rises_need_two(detector: Detector, before: Detector, row: Row) {
-  require detector.holds_only_fresh_votes(before, row)
-  claim if detector.rises.count(rises => rises.count() > 0) >= 2 {
-    any one in 0..detector.sensors.size {
-      any other in 0..one {
-        detector.was_lively(before, row, one) and detector.was_lively(before, row, other)
-      }
     }
   }
 }
