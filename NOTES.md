@@ -1,10 +1,6 @@
 # Notes
 
 ## Open questions
-- The ticket for `--within` counts rises, so two knocks on one sensor would start an event, against
-  rule 4. The rule is kept: if `--agree` is above 1, the rises that count have to come from at least
-  two sensors. Otherwise they count as the ticket says, so at `--agree 3`, two rises of one sensor
-  and one of another start an event. Should it take `--agree` different sensors instead?
 - A second Ctrl-C has always ended the program at once, and the ticket for rule 15 doesn't name it.
   So it still does, and what's held is then lost. A second SIGTERM or SIGHUP changes nothing. Should
   a second Ctrl-C be ignored too?
@@ -14,7 +10,8 @@
    order that it arrived. Nothing from a line without an ending is ever sent.
 2. A summary gives the true minimum, maximum and count of each sensor's samples.
 3. Every gap in the recording is stated, and no summary reaches across one.
-4. One sensor alone can't start an event when agreement is required.
+4. No event starts on fewer than `--agree` different sensors, so one alone can't start one when
+   agreement is required.
 5. When enough sensors rise together, the lead-up and every sample until they settle are copied.
 6. The background level stays frozen during an event, so a long tremor can't hide itself.
 7. Once a sensor has its background, no sample, however large, lifts it faster than README.md's rule
@@ -46,9 +43,8 @@
 - A gap is stated along with the row after it. While the input is stalled, nothing is sent.
 - A sensor doesn't vote in a row where it has no sample, and a missing sample never lowers the
   agreement that it takes to start an event.
-- A rise goes on through missing samples, and ends when its sensor settles or has to rise afresh. One
-  that goes on after a rewind or an event counts again from its next vote, as one rise.
-- The `event` line names a sensor once, however many of its rises count.
+- A sensor stays raised through missing samples, until it settles or has to rise afresh. One that's
+  still raised after a rewind or an event counts again from its next vote.
 - The row that starts an event never counts toward its tail, however few sensors vote in it.
 - During an event, if fewer than `--agree` sensors are left, it goes on while all of them vote. A
   sensor is left if it gave a sample in that row, or was settled at one no more than `--tail` ago.

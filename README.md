@@ -48,7 +48,7 @@ the two rows before it.
 | `quiet FIRST LAST MIN..MAX/COUNT…` | A summary of the rows from FIRST to LAST, for each sensor. A count below the number of rows means missing samples, and `-` means none at all. During an event, only rows with no samples at all are summarized. |
 | `gap FIRST LAST` | Nothing was recorded from FIRST to LAST. |
 | `rewind FROM TO` | The clock stood still or went back. The rows on both sides are kept. |
-| `event TIME sensors N…` | The rises of these sensors, counted from 1, started an event at TIME. The lead-up comes next. |
+| `event TIME sensors N…` | The votes of these sensors, counted from 1, started an event at TIME. The lead-up comes next. |
 | `settled TIME` | The event is over, and TIME is the first row after it. |
 
 ## Options
@@ -59,8 +59,8 @@ suit 100 samples a second.
 | Option | Default | Meaning |
 |-|-|-|
 | `--sensors N` | required | How many samples each row has. |
-| `--agree N` | 2 | How many rises have to count at once to start an event, and how many sensors keep it going. |
-| `--within N` | 0 | How long a rise goes on counting after its latest vote. At 0, sensors have to be raised in the same row. |
+| `--agree N` | 2 | How many different sensors it takes to start an event, and to keep it going. |
+| `--within N` | 0 | How long a vote goes on counting. At 0, sensors have to be raised in the same row. |
 | `--short N` | 100 | How many samples the recent level and the center average over. |
 | `--long N` | 3000 | How many samples the background averages over. A sensor can't rise until it has given this many. |
 | `--on RATIO` | 4 | A sensor rises at this many times its background, |
@@ -80,12 +80,11 @@ learned during an event. Outside one, once a sensor has learned `--long` samples
   background averages in that level in place of the sample's shaking. So a tremor or a large glitch
   only lifts it slowly.
 
-A *rise* is one spell of being raised, and a raised sensor *votes* in each row where it has a
-sample. Outside an event, a rise counts while the row's time is at most `--within` after its latest
-vote, even if its sensor has since settled or gone silent. So at 100 samples a second,
-`--within 400` lets a brief quake reach the next sensor 4 s later.
-- An event starts in the first row where `--agree` rises count. If that's above 1, they can't all be
-  one sensor's. The event then goes on and winds down on each row's own votes.
+A raised sensor *votes* in each row where it has a sample. Outside an event, a vote counts while the
+row's time is at most `--within` after it, even if its sensor has since settled or gone silent. So at
+100 samples a second, `--within 400` lets a brief quake reach the next sensor 4 s later.
+- An event starts in the first row where `--agree` different sensors have a vote that counts. Each
+  counts once, however often it rises. The event then goes on and winds down on each row's own votes.
 - A gap uses up `--within`. Votes from before a rewind don't count after it, and nor do those from
   before or during an event, once it's over. Those in the row that `settled` names do.
 
@@ -186,8 +185,7 @@ damage as the filter does, and failed reads, lost output and signals end it in t
   shaking sensors dies or sticks while a third is calm, the tremor is only summarized after the
   tail.
 - Without `--within`, sensors have to share a row to agree. If they take turns, no event starts.
-- With it, unrelated knocks on two sensors can start an event. Even at `--agree 3` or more, two
-  sensors are enough if they rise often enough between them.
+- With it, unrelated knocks on `--agree` sensors can start an event.
 - Any word but `-` or `NaN` in place of a sample damages the line, and the other sensors' samples
   on it are skipped too.
 - CR alone doesn't end a line. Such input is held in memory until it ends, and none of it is sent.
@@ -229,10 +227,10 @@ Proved of each sensor:
   the settling level.
 
 Proved of events:
-- One starts exactly when `--agree` rises count, from at least two sensors if that's above 1. At
-  `--within 0`, that's exactly when `--agree` sensors vote in one row.
-- If `--agree` is above 1, one sensor alone can't start one. Two have to have been above their
-  backgrounds, in that row or no more than `--within` before it.
+- One starts exactly when `--agree` different sensors have a vote that counts. At `--within 0`,
+  that's exactly when `--agree` sensors vote in one row.
+- Fewer sensors can't start one. That many have to have been above their backgrounds, in that row or
+  no more than `--within` before it.
 - A vote never helps to start one more than `--within` after its time, or across a rewind or an
   earlier event.
 - It goes on while `--agree` sensors vote in each row, or while some vote and the rest are silent or
@@ -243,7 +241,7 @@ Proved of events:
   raised sensors give samples and stay at or above their settling levels.
 - Each of its rows that has a sample is copied, and so is its lead-up of up to `--lead` rows. No
   other row is.
-- There's one `event` line when it starts, naming the sensors whose rises count, and one `settled`
+- There's one `event` line when it starts, naming the sensors whose votes count, and one `settled`
   line when it ends.
 
 These rules are about levels and votes. It isn't proved that every tremor starts an event, that the

@@ -1,26 +1,25 @@
 // Decides from all the sensors together when an event starts and ends.
-import ./rises { Rises, count_is_exact, with_vote }
 import ./rows { Count, Positive, Row, Time }
 import ./sensors { Sensor, Tuning }
 
 pub data Rules {
   tuning: Tuning,
-  agree: Positive,  // how many rises it takes to start an event
-  within: Count,    // how long a rise goes on counting after its latest vote
+  agree: Positive,  // how many sensors it takes to start an event
+  within: Count,    // how long a vote goes on counting
   tail: Count,      // how many calm rows an event goes on for
 }
 
 pub type Detector {
   pub readonly rules: Rules,
   pub readonly sensors: List<Sensor> = [],  // These are made when the first row comes.
-  rises: List<Rises> = [],                  // one for each sensor
+  latest_votes: List<Time?> = [],           // each sensor's, if it still counts
   pub readonly previous: Time? = none,      // the time of the latest row
   pub readonly in_event: Bool = false,
   pub readonly calm_rows: Count = 0,  // how many of the event's latest rows were calm
 }
-  claim @rises.size == @sensors.size
-  claim every rises in @rises {
-    @previous is some(time) and rises.is_up_to_date(time, @rules.within, @rules.agree)
+  claim @latest_votes.size == @sensors.size
+  claim every latest in @latest_votes {
+    if latest is some(vote) { @previous is some(time) and vote <= time }
   }
 
 pub fn Detector.new(rules: Rules) -> Detector {
@@ -35,7 +34,7 @@ pub fn Detector.observe(edit self, row: Row) {
   require row.samples.size >= @sensors.size
   claim @rules == old @rules and @previous == row.time
   claim @has_judged_each_sensor(old self, row)
-  claim @has_followed_rises(old self, row)
+  claim @has_kept_votes(old self, row)
   claim @has_followed_votes(old self, row)
   claim @has_learned_unless_frozen(old self)
   claim @has_kept_sensors_useful(old self)
@@ -51,7 +50,6 @@ pub fn Detector.observe(edit self, row: Row) {
   claim if @in_event and not old @in_event { row.has_samples() or (old self).is_event_overdue() }
 
   @take_votes(row)
-  proof rises_are_exact(self)
   proof only_own_votes_count(self, old self, row)
   proof agreement_needs_a_vote(self, old self, row)
 
@@ -68,7 +66,7 @@ pub fn Detector.observe(edit self, row: Row) {
   // A row with no samples says no more about the ground than a gap does.
   if @in_event and not row.has_samples() { return }
 
-  is_shaking = if @in_event { @do_votes_hold_event(row.time) } else { @do_rises_agree() }
+  is_shaking = if @in_event { @do_votes_hold_event(row.time) } else { @do_sensors_agree() }
   prove @in_event or is_shaking == @has_agreement()
   if is_shaking {
     (@in_event, @calm_rows) = (true, 0)
@@ -84,11 +82,12 @@ pub fn Detector.observe(edit self, row: Row) {
   }
 }
 
-// Gives each sensor its sample, and brings its rises up to date. It's inline for speed.
+// Gives each sensor its sample, and brings its latest vote up to date. It's inline for speed.
 inline fn Detector.take_votes(edit self, row: Row) {
   require row.samples.size >= @sensors.size
-  claim self == Detector { ..old self, sensors: @sensors, rises: @rises, previous: row.time }
-  claim @has_judged_each_sensor(old self, row) and @has_followed_rises(old self, row)
+  claim self
+    == Detector { ..old self, sensors: @sensors, latest_votes: @latest_votes, previous: row.time }
+  claim @has_judged_each_sensor(old self, row) and @has_kept_votes(old self, row)
   claim @holds_only_fresh_votes(old self, row)
   claim every at, sensor in @sensors {
     earlier = (old self).sensor(at)
@@ -105,21 +104,21 @@ inline fn Detector.take_votes(edit self, row: Row) {
   @previous = row.time
 
   @sensors.grow_to(row.samples.size, Sensor())
-  @rises.grow_to(row.samples.size, Rises())
+  @latest_votes.grow_to(row.samples.size, none)
   for at, edit sensor in @sensors {
-    was_raised = sensor.is_raised
     sensor.observe(row.time, row.samples[at], @in_event, @rules.tuning)
 
-    edit rises = @rises[at]
-    if is_cut_off { rises.forget() } else { rises.expire(row.time, @rules.within) }
-    if sensor.is_voting() { rises.vote(row.time, was_raised, @rules.agree) }
+    edit latest = @latest_votes[at]
+    if sensor.is_voting() {
+      latest = row.time
+    } else if is_cut_off or latest is some(vote) and row.time - vote > @rules.within {
+      latest = none
+    }
   }
 }
 
-// However often one sensor rises, it can't agree with itself.
-fn Detector.do_rises_agree(self) -> Bool {
-  @rises.sum(rises => i128(rises.count())) >= @rules.agree
-    and @rises.count(rises => rises.count() > 0) >= min(@rules.agree, 2)
+fn Detector.do_sensors_agree(self) -> Bool {
+  @latest_votes.count(latest => latest is not none) >= @rules.agree
 }
 
 fn Detector.do_votes_hold_event(self, time: Time) -> Bool {
@@ -138,15 +137,15 @@ fn Detector.do_votes_hold_event(self, time: Time) -> Bool {
   voting >= present.clamp(1, @rules.agree)
 }
 
-// Returns the sensors that have a rise that counts, numbered from 1.
+// Returns the sensors that have a vote that counts, numbered from 1.
 pub fn Detector.voters(self) -> List<Int> {
-  claim result
-    == range_list(0, @rises.size).filter(at => @counting(@rises[at]) > 0).map(at => at + 1)
+  claim result == range_list(0, @latest_votes.size)
+    .filter(at => @latest_votes[at] is not none)
+    .map(at => at + 1)
 
-  proof rises_are_exact(self)
   var numbers = List<Int>()
-  for at, rises in @rises {
-    if rises.count() > 0 { numbers.push(at + 1) }
+  for at, latest in @latest_votes {
+    if latest is not none { numbers.push(at + 1) }
   }
 
   numbers
@@ -164,22 +163,15 @@ pub spec fn Detector.has_judged_each_sensor(self, before: Detector, row: Row) ->
   }
 }
 
-// Each sensor's rises have taken its vote in this row, and go back to the last rewind or event.
-pub spec fn Detector.has_followed_rises(self, before: Detector, row: Row) -> Bool {
-  @rises.size == @sensors.size and every at, rises in @rises {
-    earlier = before.carried_into(row, at).history
-    rises.history
-      == if @sensors[at].is_voting() {
-        with_vote(earlier, row.time, before.sensor(at).is_raised)
-      } else {
-        earlier
-      }
+// What's held for each sensor is its vote in this row, or else its latest that still counts.
+pub spec fn Detector.has_kept_votes(self, before: Detector, row: Row) -> Bool {
+  @latest_votes.size == @sensors.size and every at, latest in @latest_votes {
+    latest == if @sensors[at].is_voting() { some(row.time) } else { before.lent_vote(row, at) }
   }
 }
 
-// An event starts exactly when enough rises count, unless they're all one sensor's. It goes on
-// while enough of them shake, and then for `tail` calm rows. A row with no samples doesn't count
-// either way.
+// An event starts exactly when enough sensors have a vote that counts. It goes on while enough of
+// them shake, and then for `tail` calm rows. A row with no samples doesn't count either way.
 pub spec fn Detector.has_followed_votes(self, before: Detector, row: Row) -> Bool {
   if not before.in_event {
     @in_event == @has_agreement() and @calm_rows == 0
@@ -223,16 +215,15 @@ pub spec fn Detector.is_not_started_by_too_few(self, before: Detector, row: Row)
 
 // An event takes `agree` of the votes that are held, and none of those is stale.
 pub spec fn Detector.is_not_started_by_stale_votes(self, before: Detector, row: Row) -> Bool {
-  @holds_only_fresh_votes(before, row)
-    and (before.in_event or not @in_event or @rises.sum(rises => rises.count()) >= @rules.agree)
+  @holds_only_fresh_votes(before, row) and (before.in_event or not @in_event or @has_agreement())
 }
 
 // Each is a lively sensor's vote in this row, or else it was already held, it's at most `within`
 // old, and no rewind or event has come between.
 spec fn Detector.holds_only_fresh_votes(self, before: Detector, row: Row) -> Bool {
-  every at, rises in @rises {
-    every vote in rises.latest_votes {
-      vote == row.time and is_lively(self, before, row, at) or before.lends(vote, row, at)
+  every at, latest in @latest_votes {
+    if latest is some(vote) {
+      vote == row.time and is_lively(self, before, row, at) or before.lent_vote(row, at) == vote
     }
   }
 }
@@ -241,7 +232,7 @@ spec fn Detector.holds_only_fresh_votes(self, before: Detector, row: Row) -> Boo
 pub spec fn Detector.is_on_own_votes_without_span(self, before: Detector) -> Bool {
   if before.in_event or @rules.within > 0 { return true }
   @in_event == (votes(@sensors) >= @rules.agree)
-    and every at, rises in @rises { (@counting(rises) > 0) == @sensor(at).is_voting() }
+    and every at, latest in @latest_votes { (latest is not none) == @sensor(at).is_voting() }
 }
 
 // However long an event has lasted, it doesn't wind down while enough sensors keep up their
@@ -276,32 +267,21 @@ spec fn sustained(all: [Sensor], before: Detector) -> Int {
 // A sensor is new until its first row.
 spec fn Detector.sensor(self, at: Int) -> Sensor { @sensors.get(at) else Sensor() }
 
-// What this row can use of a sensor's earlier rises.
-spec fn Detector.carried_into(self, row: Row, at: Int) -> Rises {
-  if @in_event or @previous is some(last) and row.time <= last { return Rises() }
-  @rises.get(at) else Rises()
-}
-
-// It holds this vote of a sensor's, which is earlier than the row but may still count in it.
-spec fn Detector.lends(self, vote: Int, row: Row, at: Int) -> Bool {
-  row.time - @rules.within <= vote < row.time and @carried_into(row, at).latest_votes.has(vote)
+// A sensor's vote from before this row, if it's at most `within` old and no rewind or event has
+// come between.
+spec fn Detector.lent_vote(self, row: Row, at: Int) -> Time? {
+  if @in_event or @previous is some(last) and row.time <= last { return none }
+  some(some(vote)) = @latest_votes.get(at) else return none
+  if row.time - @rules.within <= vote < row.time { vote } else { none }
 }
 
 spec fn Detector.was_lively(self, before: Detector, row: Row, at: Int) -> Bool {
-  is_lively(self, before, row, at)
-    or before.carried_into(row, at).latest_votes.any(vote => before.lends(vote, row, at))
+  is_lively(self, before, row, at) or before.lent_vote(row, at) is not none
 }
 
-// Enough rises count, and if agreement is required, they aren't all one sensor's.
-spec fn Detector.has_agreement(self) -> Bool {
-  @rises.sum(rises => @counting(rises)) >= @rules.agree
-    and (@rules.agree == 1 or @rises.count(rises => @counting(rises) > 0) >= 2)
-}
+spec fn Detector.has_agreement(self) -> Bool { counting(@latest_votes) >= @rules.agree }
 
-// How many of a sensor's rises count in the latest row.
-spec fn Detector.counting(self, rises: Rises) -> Int {
-  if @previous is some(time) { rises.counting(time, @rules.within) } else { 0 }
-}
+spec fn counting(latest_votes: [Time?]) -> Int { latest_votes.count(latest => latest is not none) }
 
 spec fn votes(all: [Sensor]) -> Int { all.count(sensor => sensor.is_voting()) }
 
@@ -327,60 +307,28 @@ spec fn is_lively(detector: Detector, before: Detector, row: Row, at: Int) -> Bo
     and detector.sensors[at].recent > before.sensor(at).background
 }
 
-// Holding only `agree` of each sensor's rises changes no decision.
-proof fn rises_are_exact(detector: Detector) {
-  claim (detector.rises.sum(rises => rises.count()) >= detector.rules.agree)
-    == (detector.rises.sum(rises => detector.counting(rises)) >= detector.rules.agree)
-  claim every rises in detector.rises { (rises.count() > 0) == (detector.counting(rises) > 0) }
-  claim detector.rises.count(rises => rises.count() > 0)
-    == detector.rises.count(rises => detector.counting(rises) > 0)
-
-  if detector.previous is some(time) {
-    prove every rises in detector.rises {
-      rises.count() == min(detector.counting(rises), detector.rules.agree)
-    } by {
-      count_is_exact(rises, time, detector.rules.within, detector.rules.agree)
-    }
-  }
-}
-
-// If `within` is 0, or an event took in the row before, the rises that count are this row's votes.
+// If `within` is 0, or an event took in the row before, the votes that count are this row's.
 proof fn only_own_votes_count(detector: Detector, before: Detector, row: Row) {
-  require detector.has_followed_rises(before, row) and detector.previous == row.time
-  claim if detector.rules.within == 0 or before.in_event {
-    detector.rises.sum(rises => detector.counting(rises)) == votes(detector.sensors)
-      and detector.rises.count(rises => detector.counting(rises) > 0) == votes(detector.sensors)
-      and every at, rises in detector.rises {
-        (detector.counting(rises) > 0) == detector.sensor(at).is_voting()
+  require detector.has_kept_votes(before, row)
+  claim if before.rules.within == 0 or before.in_event {
+    counting(detector.latest_votes) == votes(detector.sensors)
+      and every at, latest in detector.latest_votes {
+        (latest is not none) == detector.sensor(at).is_voting()
       }
   }
-
-  prove every at, rises in detector.rises {
-    if detector.rules.within == 0 or before.in_event {
-      detector.counting(rises) == if detector.sensors[at].is_voting() { 1 } else { 0 }
-    }
-  }
 }
 
-// Time alone can't make rises agree.
+// Time alone can't make sensors agree.
 proof fn agreement_needs_a_vote(detector: Detector, before: Detector, row: Row) {
-  require detector.has_followed_rises(before, row) and detector.previous == row.time
-  require detector.rules == before.rules and before.rises.size <= detector.rises.size
+  require detector.has_kept_votes(before, row) and detector.rules == before.rules
   claim if votes(detector.sensors) == 0 and detector.has_agreement() { before.has_agreement() }
 
-  if votes(detector.sensors) == 0 {
-    totals_shrink(
-      detector.rises.map(rises => detector.counting(rises)),
-      before.rises.map(rises => before.counting(rises)),
-    )
-  }
+  if votes(detector.sensors) == 0 { fewer_count(detector.latest_votes, before.latest_votes) }
 }
 
-proof fn totals_shrink(now: [Int], earlier: [Int]) {
-  require every count in earlier { count >= 0 }
-  require every at, count in now { count <= (earlier.get(at) else 0) }
-  claim now.sum() <= earlier.sum()
-  claim now.count(count => count > 0) <= earlier.count(count => count > 0)
+proof fn fewer_count(now: [Time?], earlier: [Time?]) {
+  require every at, latest in now { latest is none or earlier.get(at) is some(some(_)) }
+  claim counting(now) <= counting(earlier)
 
-  if now.size > 0 and earlier.size > 0 { totals_shrink(now[1..], earlier[1..]) }
+  if now.size > 0 and earlier.size > 0 { fewer_count(now[1..], earlier[1..]) }
 }

@@ -50,10 +50,18 @@ test "one sensor that rises again and again can't start an event" {
   expect events(["9090909", other, other], agree: each(2, 3), within: 100) == "......."
 }
 
-test "beside another sensor's rise, each of a sensor's rises counts" {
-  expect events(["90900", "00009", "00000"], agree: 3, within: 4) == "....E"
-  expect events(["90900", "00009", "00000"], agree: 3, within: 3) == "....."
-  expect events(["99900", "00009", "00000"], agree: 3, within: 4) == "....."
+test "a sensor counts once, however often it rises" {
+  first = each("90900", "99900")
+  expect events([first, "00009", "00000"], agree: 3, within: each(3, 4)) == "....."
+  expect events([first, "00009", "00009"], agree: 3, within: 2) == "....E"
+  expect events([first, "00009", "00009"], agree: 3, within: 1) == "....."
+}
+
+test "the longest span doesn't overflow" {
+  var detector = Detector(Rules { tuning, agree: 2, within: Int.max_value(), tail: 0 })
+  for time in 0..5 { detector.observe(Row { time, samples: [time / 4 * 9, 0] }) }
+  detector.observe(Row { time: Int.max_value(), samples: [none, none] })
+  expect detector.voters() == [1]
 }
 
 test "an event that rises started in turn winds down on each row's own votes" {

@@ -40,7 +40,7 @@ pub fn Filter.push(edit self, row: Row) -> List<Record> {
   // The detector sees this row, once, and keeps all of its rules.
   claim @detector.rules == old @detector.rules
   claim @detector.has_judged_each_sensor(old @detector, row)
-  claim @detector.has_followed_rises(old @detector, row)
+  claim @detector.has_kept_votes(old @detector, row)
   claim @detector.has_followed_votes(old @detector, row)
   claim @detector.has_learned_unless_frozen(old @detector)
   claim @detector.has_kept_sensors_useful(old @detector)

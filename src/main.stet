@@ -25,8 +25,8 @@ const full_reports = 100
 data Options {
   file: cli.FileOrDash?,     // the recording, or else standard input
   sensors: Positive?,        // how many samples each row has, which is needed unless unpacking
-  agree: Positive = 2,       // how many rises it takes to start an event
-  within: Count = 0,         // how long a rise goes on counting after its latest vote
+  agree: Positive = 2,       // how many sensors it takes to start an event
+  within: Count = 0,         // how long a vote goes on counting
   short: Positive = 100,     // how many samples the recent shaking averages over
   long: Positive = 3000,     // how many samples the background averages over
   on: Ratio = 4,             // a sensor rises at this many times its background

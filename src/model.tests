@@ -93,15 +93,14 @@ data Gauge {
   background: Int = 0,
   samples_learned: Int = 0,
   is_raised: Bool = false,
-  rises: Int = 0,  // how many times it has risen
 }
 
 fn Gauge.is_stuck(self, tuning: Tuning) -> Bool {
   @samples.size > tuning.short and Set.of(@samples.last_items(tuning.short + 1)).size == 1
 }
 
-// Sensors and each one's rises are numbered from 1.
-data Vote { time: Int, sensor: Int, rise: Int }
+// Sensors are numbered from 1.
+data Vote { time: Int, sensor: Int }
 
 fn is_empty(row: Row) -> Bool { row.samples == [none, none, none] }
 
@@ -130,14 +129,13 @@ fn model_events(rows: [Row], rules: Rules) -> List<List<Int>?> {
       gauge.recent += (offset.abs() - gauge.recent) / tuning.short
       usual = max(gauge.background, tuning.floor << 32)
       if gauge.recent * 100 >= usual * tuning.on.units and gauge.samples_learned >= tuning.long {
-        if not gauge.is_raised { gauge.rises += 1 }
         gauge.is_raised = true
       }
 
       if gauge.recent * 100 < usual * tuning.off.units { gauge.is_raised = false }
       if gauge.is_raised {
         voters.push(sensor + 1)
-        votes.push(Vote { time: row.time, sensor: sensor + 1, rise: gauge.rises })
+        votes.push(Vote { time: row.time, sensor: sensor + 1 })
       }
 
       distances.push((sensor, offset.abs()))
@@ -150,8 +148,7 @@ fn model_events(rows: [Row], rules: Rules) -> List<List<Int>?> {
 
     fresh = votes.filter(vote => row.time - vote.time <= rules.within)
     risen = Set.of(fresh.map(vote => vote.sensor)).keys().sorted()
-    starts = Set.of(fresh.map(vote => (vote.sensor, vote.rise))).size >= rules.agree
-      and (rules.agree == 1 or risen.size > 1)
+    starts = risen.size >= rules.agree
 
     goes_on = voters.size >= rules.agree or voters.size > 0 and not one_is_settled
     if was_in_event and goes_on or not was_in_event and starts { last_shaking_row = index }

@@ -8,12 +8,18 @@ awk 'BEGIN {
   print time, 1000, 1000, 0
 }' > recording
 
+filter() {
+  "$PROGRAM" --sensors 3 --agree "$1" --within 9223372036854775807 --short 1 --long 3 --lead 0 \
+    --summary 3000000 recording
+}
+
+# Alone, its rises start nothing. With the second sensor's, they're enough for --agree 2.
 cat > expected <<END
 quiet 0 1999999 0..1000/2000000 0..0/2000000 0..0/2000000
 event 2000000 sensors 1 2
 2000000 1000 1000 0
 END
+filter 2 | diff expected -
 
-# Alone, its rises start nothing. With the second sensor's, they're enough.
-"$PROGRAM" --sensors 3 --agree 3 --within 9223372036854775807 --short 1 --long 3 --lead 0 \
-  --summary 2000000 recording | diff expected -
+echo 'quiet 0 2000000 0..1000/2000001 0..1000/2000001 0..0/2000001' > expected
+filter 3 | diff expected -
