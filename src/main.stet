@@ -198,8 +198,10 @@ fn run(options: Options, sensors: Positive, edit skipped: Size) -> Outcome {
       or io.reader_or_stdin failed _
   }
 
-  // No line is read until its ending has come, so nothing from a cut one can be sent.
-  claim before io.Reader.read_line(reader, _) { reader.buffered().has('\n') }
+  // No line is read until its ending has come, so nothing from a cut one can be sent. It has to
+  // come within the limit, and no more input than that is ever waited for.
+  claim before io.Reader.read_line(reader, _) { reader.buffered().first_items(1_000_001).has('\n') }
+  claim before io.Reader.fill(_, wanted) { wanted <= 1_000_001 }
 
   // Unless a write fails, the output is the filter's records, and they account for every row.
   claim if succeeds and options.pack is none { link.taken() == written(records_made()) }

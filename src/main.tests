@@ -1290,7 +1290,7 @@ table Ending   | exit_code: Int | message: Str? {
 
 fn Ending.main(self, input: Str) -> u8 {
   if self is not :failed_read { return main() }
-  pieces = input.lines().chunks(100).map(lines => "{lines.join("\n")}\n")
+  pieces = input.bytes.chunks(first_read).map(piece => piece.utf8_lossy())
   with Stdin = FailingLogger { pieces } { main() }
 }
 
@@ -1349,4 +1349,81 @@ test "few damaged lines are reported and all are counted, however the reading en
   if ending.message is some(message) { messages.push(message) }
   if reports.size > 100 { messages.push("skipped {reports.size} lines in total") }
   ending.expect_messages(options, input, messages)
+}
+
+const too_long = "it's longer than 1,000,000 bytes"
+
+test "a line is damaged from its 1,000,001st byte, whatever it holds" with scenarios {
+  size = each(1_000_000, 1_000_001, 2_100_000)
+  (start, end) = each(("1 3", " 4"), ("1 3", " 4\r"), ("#", ""), ("", ""))
+  line = start + " ".repeat(size - start.size - end.size) + end
+  input = "0 1 2\n{line}\n2 5 6\nx\n"
+
+  stdout = if size == 1_000_000 and start == "1 3" {
+    "quiet 0 2 1..5/3 2..6/3\n"
+  } else {
+    "quiet 0 0 1..1/1 2..2/1\ngap 1 1\nquiet 2 2 5..5/1 6..6/1\n"
+  }
+
+  var stderr = if size > 1_000_000 { "keep-the-shaking: skipped line 2: {too_long}\n" } else { "" }
+  stderr.add("keep-the-shaking: skipped line 4: {rows.Damage.bad_time.message}\n")
+  with_tool(() => {
+    expect run_command("--sensors 2", input: input)
+      == CommandResult { exit_code: 1, stdout, stderr }
+  })
+}
+
+test "a long line is reported once, however the reading ends" with scenarios {
+  ending = each(Ending.cut_line, :failed_read, :signal)
+  size = each(1_000_000, 1_000_001, 2_100_000)
+  var messages = List<Text>()
+  if size > 1_000_000 {
+    messages.push("skipped line 2: {too_long}")
+  } else if ending is :cut_line {
+    messages.push("skipped line 2: it has no line ending")
+  }
+
+  if ending.message is some(message) { messages.push(message) }
+  ending.expect_messages("--sensors 2", "0 1 2\n" + "\r".repeat(size), messages)
+}
+
+test "a long line is reported as it passes the limit, and holds nothing up" with scenarios {
+  with_tool(() => {
+    process = start_command("--sensors 2 --summary 1 --lead 0")
+    process.type_text("0 1 2\n" + "#".repeat(1_000_000))
+    expect process.wait_for_exit(1m) is none
+    expect process.stdout() == "quiet 0 0 1..1/1 2..2/1\n" and process.stderr() == ""
+
+    process.type_text("\r")
+    expect process.wait_for_exit(1s) is none
+    expect process.stderr() == "keep-the-shaking: skipped line 2: {too_long}\n"
+
+    // The first of these is the rest of the long line.
+    process.type_text("1 7 8\n1 3 4\n")
+    expect process.wait_for_exit(1s) is none
+    expect process.stdout() == "quiet 0 0 1..1/1 2..2/1\nquiet 1 1 3..3/1 4..4/1\n"
+  })
+}
+
+test "a long line counts among the damaged ones, and may go unreported" with scenarios {
+  var messages = List.filled_by(100, at => "skipped line {at + 1}: {rows.Damage.bad_time.message}")
+  messages.push("skipped 101 lines in total")
+  input = "x\n".repeat(100) + "#".repeat(1_000_001) + each("", "\n")
+  Ending.end_of_input.expect_messages("--sensors 2", input, messages)
+}
+
+test "a byte-order mark counts as three bytes, and only begins the first line" with scenarios {
+  input = "\u{feff}" + "#".repeat(999_998) + "\n\u{feff}0 1 2\n"
+  Ending.end_of_input.expect_messages("--sensors 2", input, [
+    "skipped line 1: {too_long}",
+    "skipped line 2: {rows.Damage.bad_time.message}",
+  ])
+}
+
+test "--unpack takes a line of any length" with scenarios {
+  body = "#".repeat(2_100_000)
+  with_tool(() => {
+    expect run_command("--unpack", input: "{model.packed([body], 1)[0].line}\n")
+      == CommandResult { stdout: "{body}\n" }
+  })
 }
