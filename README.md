@@ -115,6 +115,10 @@ enough. It only gives up, and says so, once 30 seconds have passed since the sig
 took nothing. Either way, it ends by that signal. A second Ctrl-C or SIGKILL ends it at once, so give
 a service manager a stop timeout that's long enough for the link.
 
+More than 1,000,000 bytes without an LF make one damaged line, even if it's a comment. A CR counts as
+a byte. Such a line is reported as soon as it passes that length, and only once, even if it never
+ends. It isn't held in memory, and reading goes on after its LF.
+
 Anything after the input's last LF is one damaged line, even if it's only spaces or a comment, since
 it may have been cut short. So is a whole input that has no LF, unless it's empty. To follow a file
 that the logger is still writing, pipe it in, as with `tail -n +1 -f`.
@@ -188,7 +192,8 @@ damage as the filter does, and failed reads, lost output and signals end it in t
 - With it, unrelated knocks on `--agree` sensors can start an event.
 - Any word but `-` or `NaN` in place of a sample damages the line, and the other sensors' samples
   on it are skipped too.
-- CR alone doesn't end a line. Such input is held in memory until it ends, and none of it is sent.
+- CR alone doesn't end a line. Such input is one damaged line, and none of it is sent.
+- `--unpack` takes lines of any length, so it holds input that has no LF in memory until it ends.
 - After a signal, a link only counts as taking bytes when the system accepts more. A full pipe does
   that every 4,096 bytes, so a reader slower than about 140 bytes a second looks dead. So can a faster
   one behind a relay or a TCP connection that buffers far more.
@@ -206,6 +211,8 @@ link after a signal counts as a failed write, and what was held is then lost.
 Proved of the command at the post:
 - It reads until the input ends, a read fails or a signal stops it. Each line that it reads gives the
   row that it spells, if it spells one. A line with no ending never gives a row.
+- It never waits for more than 1,000,001 bytes of a line. It takes none that's over the limit, and
+  drops none as too long that isn't.
 - However the reading ends, each row that was read is either copied exactly or counted in one
   summary, in order. Each gap or rewind is stated exactly, in its place. Nothing is left unsent.
 - A summary covers consecutive rows, and has each sensor's true minimum, maximum and count.
@@ -262,12 +269,13 @@ Proved of `--unpack`:
 No index, overflow or contract in this program's own code can fail, short of counting 2^56 lines.
 Two panics that no run should reach are checked at run time: a summary of 2^63 rows, and an empty
 lead-up where there has to be a row. Running out of memory isn't ruled out, and there's no limit on
-the length of a line.
+the length of a packed line.
 
 The proofs begin at the lines and options that Stet's library hands over, and end at the bytes that
 it says were written. These are only tested:
 - which end runs and which input it opens, the options' defaults and limits, and exit codes
 - messages, which damaged lines are reported, and their total
+- that a line over the limit is dropped up to its LF and no further
 - that a sensor that turns noisier by itself does settle in the end
 - that a signal stops the reading, and when the link is then given up
 - that output doesn't wait for more input, and that a slow link is waited for

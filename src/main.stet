@@ -20,6 +20,9 @@ const program: Literal = "keep-the-shaking"
 // How many of a run's damaged lines are each reported.
 const full_reports = 100
 
+// A longer line of the filter's input is damaged. Every byte counts but its LF.
+const max_line_bytes = 1_000_000
+
 // Passes ground motion at full detail around tremors, and summarizes the quiet stretches.
 // Each line of input is a sample number and then one integer, or -, for each sensor.
 data Options {
@@ -91,10 +94,13 @@ fn report_read_error(error: io.Error) -> Outcome {
   :read_failed
 }
 
-// Reads until a whole line is buffered, or returns false if the input ends first. `read_line` alone
-// wouldn't say whether its line had an ending.
-fn wait_for_line(edit reader: io.Reader) -> Bool {
-  claim if succeeds { result == reader.buffered().has('\n') }
+// Reads until a whole line is buffered, or more than `max_bytes` of one. Returns false if the input
+// ends first. `read_line` alone wouldn't say whether its line had an ending.
+fn wait_for_line(edit reader: io.Reader, max_bytes: Size = Size.largest()) -> Bool {
+  claim if succeeds {
+    result == (reader.buffered().has('\n') or reader.buffered().size > max_bytes)
+  }
+
   claim if succeeds and not result {
     last io.Reader.fill(_, wanted) returned size and size < wanted
   }
@@ -104,10 +110,30 @@ fn wait_for_line(edit reader: io.Reader) -> Bool {
     invariant searched <= reader.buffered().size and not reader.buffered()[..searched].has('\n')
 
     searched = reader.buffered().size
+    if searched > max_bytes { break }
     if reader.fill(searched + 1) == searched { return false }
   }
 
   true
+}
+
+fn starts_with_long_line(buffered: [u8]) -> Bool {
+  buffered.size > max_line_bytes and not buffered[..max_line_bytes + 1].has('\n')
+}
+
+// Drops a line and its LF as they come. Returns false if the input ends first.
+fn drop_line(edit reader: io.Reader) -> Bool {
+  claim if succeeds and not result { reader.buffered() == [] and last io.Reader.fill returned 0 }
+
+  loop {
+    if reader.buffered().find('\n') is some(at) {
+      reader.skip(at + 1)
+      return true
+    }
+
+    reader.skip(reader.buffered().size)
+    if reader.fill(1) == 0 { return false }
+  }
 }
 
 // A damaged line is reported and skipped, since nobody is at the post to restart the filter.
@@ -133,7 +159,7 @@ fn feed(
 
   var reader = io.reader_or_stdin(options.file?.path())
   var outcome = Outcome.complete, line_number = 0, is_copying = false
-  while wait_for_line(edit reader) and reader.read_line() is some(line) {
+  while wait_for_line(edit reader, max_line_bytes) {
     invariant link.taken() == sender.sent and sender.rows_per_block == old sender.rows_per_block
     invariant sender.taken() + written(ready) == written(records_made())
     invariant facts(records_made()) + filter.held() == recording(rows_read())
@@ -144,9 +170,16 @@ fn feed(
     spec earlier = rows_read()
     spec made = records_made()
     line_number += 1
-    parsed = rows.parse(line, sensors) catch damage {
-      outcome = report_skipped(edit skipped, line_number, damage.message)
+    parsed = if starts_with_long_line(reader.buffered()) {
+      outcome = report_skipped(edit skipped, line_number, "it's longer than 1,000,000 bytes")
+      if not drop_line(edit reader) { break }
       none
+    } else {
+      line = reader.read_line() else break
+      rows.parse(line, sensors) catch damage {
+        outcome = report_skipped(edit skipped, line_number, damage.message)
+        none
+      }
     }
 
     if parsed is some(row) {
@@ -192,6 +225,7 @@ fn run(options: Options, sensors: Positive, edit skipped: Size) -> Outcome {
 
   claim if succeeds {
     last wait_for_line returned false
+      or last drop_line returned false
       or last io.Reader.read_line returned none
       or io.Reader.fill failed _
       or io.Reader.read_line failed _
@@ -202,6 +236,11 @@ fn run(options: Options, sensors: Positive, edit skipped: Size) -> Outcome {
   // come within the limit, and no more input than that is ever waited for.
   claim before io.Reader.read_line(reader, _) { reader.buffered().first_items(1_000_001).has('\n') }
   claim before io.Reader.fill(_, wanted) { wanted <= 1_000_001 }
+
+  // Only a line that's past the limit is dropped unread.
+  claim before drop_line(reader) {
+    reader.buffered().size > 1_000_000 and not reader.buffered().first_items(1_000_001).has('\n')
+  }
 
   // Unless a write fails, the output is the filter's records, and they account for every row.
   claim if succeeds and options.pack is none { link.taken() == written(records_made()) }
