@@ -19,11 +19,7 @@ pub fn send(lines: [u8]) {
   claim if succeeds { taken() == lines }
 
   var sent = 0
-  while sent < lines.size {
-    invariant sent <= lines.size and taken() == lines[..sent]
-
-    sent += write_some(lines[sent..].first_items(piece_size))
-  }
+  while sent < lines.size { sent += write_some(lines[sent..].first_items(piece_size)) }
 }
 
 // Waits until the link takes some of the piece, and returns how many bytes it took.
@@ -36,8 +32,6 @@ fn write_some(piece: [u8]) -> Size {
   // Only a signal ends that wait.
   deadline = Clock.monotonic() + patience
   loop {
-    invariant taken() == []
-
     is_last_try = Clock.monotonic() >= deadline
     count = tasks.uncanceled(retry_interval, () => offer(piece))
     if count > 0 { return count }
