@@ -32,8 +32,8 @@
 - Blank lines, and lines that begin with `#`, are ignored. Spaces or tabs separate the numbers.
 - Samples are 64-bit integers, and so are times, from 0 up. A copy keeps the value and not the
   spelling, so `+007` is sent as `7`.
-- A line that a signal or a failed read cuts off is dropped, and isn't reported as damaged, unless it
-  had already passed 1,000,000 bytes. A byte-order mark counts toward those.
+- A line that a signal or a failed read cuts off is dropped, and isn't reported as damaged, unless
+  it had already passed 1,000,000 bytes. A byte-order mark counts toward those.
 - The total of skipped lines counts those that were reported too. It comes last, after what's held
   has been sent and after any other message.
 - A damaged line is skipped whole, so its time shows as a gap if there are rows on both sides of it.

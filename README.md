@@ -81,10 +81,11 @@ learned during an event. Outside one, once a sensor has learned `--long` samples
   only lifts it slowly.
 
 A raised sensor *votes* in each row where it has a sample. Outside an event, a vote counts while the
-row's time is at most `--within` after it, even if its sensor has since settled or gone silent. So at
-100 samples a second, `--within 400` lets a brief quake reach the next sensor 4 s later.
+row's time is at most `--within` after it, even if its sensor has since settled or gone silent. So
+at 100 samples a second, `--within 400` lets a brief quake reach the next sensor 4 s later.
 - An event starts in the first row where `--agree` different sensors have a vote that counts. Each
-  counts once, however often it rises. The event then goes on and winds down on each row's own votes.
+  counts once, however often it rises. The event then goes on and winds down on each row's own
+  votes.
 - A gap uses up `--within`. Votes from before a rewind don't count after it, and nor do those from
   before or during an event, once it's over. Those in the row that `settled` names do.
 
@@ -101,8 +102,8 @@ level, and tremors are missed with no warning. With the other defaults, `--short
 sudden one at 6 times the noise. If `--long` is only about `--off` times `--short`, or less, even a
 strong quake is missed: `--short 2000` misses one at 200 times the noise.
 
-A damaged line is skipped. A run's first 100 are reported on standard error, and after those only the
-1,000th, the 10,000th and so on. If any went unreported, then however the reading ends, the last
+A damaged line is skipped. A run's first 100 are reported on standard error, and after those only
+the 1,000th, the 10,000th and so on. If any went unreported, then however the reading ends, the last
 report is `keep-the-shaking: skipped N lines in total`. So the reports fit in a pipe that nobody
 reads, but a standard error that takes nothing at all can still hold the program up.
 
@@ -111,12 +112,12 @@ output was lost, and otherwise 0. At the end of the input, after a failed read, 
 SIGTERM or SIGHUP, the rows still held are summarized and sent.
 
 After a signal, it goes on sending for as long as the link keeps taking bytes, and 240 a second is
-enough. It only gives up, and says so, once 30 seconds have passed since the signal in which the link
-took nothing. Either way, it ends by that signal. A second Ctrl-C or SIGKILL ends it at once, so give
-a service manager a stop timeout that's long enough for the link.
+enough. It only gives up, and says so, once 30 seconds have passed since the signal in which the
+link took nothing. Either way, it ends by that signal. A second Ctrl-C or SIGKILL ends it at once,
+so give a service manager a stop timeout that's long enough for the link.
 
-More than 1,000,000 bytes without an LF make one damaged line, even if it's a comment. A CR counts as
-a byte. Such a line is reported as soon as it passes that length, and only once, even if it never
+More than 1,000,000 bytes without an LF make one damaged line, even if it's a comment. A CR counts
+as a byte. Such a line is reported as soon as it passes that length, and only once, even if it never
 ends. It isn't held in memory, and reading goes on after its LF.
 
 Anything after the input's last LF is one damaged line, even if it's only spaces or a comment, since
@@ -188,6 +189,7 @@ damage as the filter does, and failed reads, lost output and signals end it in t
 - An event winds down once too few sensors vote, unless they're all that are left. So if one of two
   shaking sensors dies or sticks while a third is calm, the tremor is only summarized after the
   tail.
+- Only exactly equal samples make a sensor stuck. One that flickers by a count is taken to be calm.
 - Without `--within`, sensors have to share a row to agree. If they take turns, no event starts.
 - With it, unrelated knocks on `--agree` sensors can start an event.
 - Any word but `-` or `NaN` in place of a sample damages the line, and the other sensors' samples
@@ -195,8 +197,8 @@ damage as the filter does, and failed reads, lost output and signals end it in t
 - CR alone doesn't end a line. Such input is one damaged line, and none of it is sent.
 - `--unpack` takes lines of any length, so it holds input that has no LF in memory until it ends.
 - After a signal, a link only counts as taking bytes when the system accepts more. A full pipe does
-  that every 4,096 bytes, so a reader slower than about 140 bytes a second looks dead. So can a faster
-  one behind a relay or a TCP connection that buffers far more.
+  that every 4,096 bytes, so a reader slower than about 140 bytes a second looks dead. So can a
+  faster one behind a relay or a TCP connection that buffers far more.
 - Packed lines that are lost at the end of a run can't be counted, since no later number shows them.
 - Losses can hide a restart. If the first line that's heard from the new run has a higher number than
   the last from the old one, they look like one run, and any `lost` count is too low.

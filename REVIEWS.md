@@ -1,5 +1,7 @@
 # Reviews
 
+Each review describes the program as it was then. Cases 3, 7, 8 and 10 have since been fixed.
+
 ## 2027-01-07, at 9683b52
 No bug was found. All of this was tried on the built program, with synthetic data only:
 - The given cases, and 6,000 random recordings with 22,000 events, against a separate model of the
