@@ -244,8 +244,8 @@ Proved of events:
   earlier event.
 - It goes on while `--agree` sensors vote in each row, or while some vote and the rest are silent or
   stuck. A settled sensor only counts as silent after more than `--tail` with no sample.
-- It never winds down in a row where some sensor votes and each of the others is raised or stuck.
 - After that it goes on for `--tail` rows that have samples. A row with no samples never ends it.
+- It never winds down in a row where some sensor votes and each of the others is raised or stuck.
 - No background changes during it. However long it has lasted, it doesn't wind down while `--agree`
   raised sensors give samples and stay at or above their settling levels.
 - Each of its rows that has a sample is copied, and so is its lead-up of up to `--lead` rows. No
