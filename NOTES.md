@@ -1,10 +1,5 @@
 # Notes
 
-## Open questions
-- A second Ctrl-C has always ended the program at once, and the ticket for rule 15 doesn't name it.
-  So it still does, and what's held is then lost. A second SIGTERM or SIGHUP changes nothing. Should
-  a second Ctrl-C be ignored too?
-
 ## Rules that always hold
 1. Every sample of an undamaged line is either copied exactly or counted in one summary, in the
    order that it arrived. Nothing from a line without an ending is ever sent.
@@ -23,10 +18,11 @@
     was lost around it.
 11. Lines lost between two good lines of one run are always stated, with their exact count.
 12. A vote never helps to start an event more than `--within` after its time, or across a rewind or
-    an earlier event.
-13. At `--within 0`, the default, only a row's own votes can start an event.
-14. A sensor that's stuck never ends an event while all the others still shake.
-15. On a link of 240 bytes a second or more, a signal to stop loses no row that was read.
+    an earlier event. So at `--within 0`, only a row's own votes can start one.
+13. A sensor that's stuck never ends an event while all the others still shake.
+14. On a link of 240 bytes a second or more, a signal to stop loses no row that was read. There are
+    two exceptions: a second Ctrl-C ends the program at once, and a link behind large buffers can
+    look dead and be given up.
 
 ## Other rules
 - Blank lines, and lines that begin with `#`, are ignored. Spaces or tabs separate the numbers.
