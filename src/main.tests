@@ -19,6 +19,17 @@ test "reads a file or standard input" with scenarios {
   })
 }
 
+test "a file may have a byte-order mark, CR LF, tabs, signs and leading zeros" with scenarios {
+  stdout = "quiet 0 1 7..9/2 -3..-3/1\nquiet 2 3 - 5..5/1\nquiet 4 4 1..1/1 1..1/1\n"
+  with_tool(() => {
+    scenarios.write_file(
+      "post.txt",
+      "\u{feff}# post 4\r\n0\t+007 -3\r\n\n1 9 -\n2 - -\n3 - 5\n4 1 1\n",
+    )
+    expect run_command("--sensors 2 --summary 2 post.txt") == CommandResult { stdout }
+  })
+}
+
 test "a damaged line is reported, and the rest goes on" with scenarios {
   with_tool(() => {
     expect run_command("--sensors 2", input: "0 1 2\n1 3\n2 5 6\n") == CommandResult {
@@ -159,6 +170,43 @@ test "a tremor outlasts an outage that's written as rows with no samples" with s
   with_tool(() => {
     expect run_command("--sensors 2 --short 2 --long 3 --lead 0 --tail 1", input: input)
       == CommandResult { stdout: expected }
+  })
+}
+
+test "--on and --off multiply --floor, if the background is below it" with scenarios {
+  options = "--sensors 1 --agree 1 --short 1 --long 3 --on 2.5 --off 1.25 --floor 8"
+  input = "0 0\n1 0\n2 0\n3 19\n4 39\n5 49\n6 58\n"
+  stdout = "quiet 0 3 0..19/4\nevent 4 sensors 1\n4 39\n5 49\nsettled 6\nquiet 6 6 58..58/1\n"
+  with_tool(() => {
+    expect run_command("{options} --lead 0 --tail 0", input: input) == CommandResult { stdout }
+  })
+}
+
+test "an event goes on while the only sensor that's left votes" with scenarios {
+  input = "0 0 0\n1 1 1\n2 0 0\n3 50 50\n4 -50 -\n5 50 -\n6 51 -\n"
+  stdout = """
+    quiet 0 2 0..1/3 0..1/3
+    event 3 sensors 1 2
+    3 50 50
+    4 -50 -
+    5 50 -
+    settled 6
+    quiet 6 6 51..51/1 -
+
+    """
+  with_tool(() => {
+    expect run_command("--sensors 2 --short 1 --long 3 --lead 0 --tail 0", input: input)
+      == CommandResult { stdout }
+  })
+}
+
+test "a lead-up doesn't reach back into the event before" with scenarios {
+  first = "0 0 0\n1 1 1\n2 0 0\n3 50 50\n"
+  second = "4 51 51\n5 50 50\n6 0 0\n"
+  stdout = "event 3 sensors 1 2\n{first}settled 4\nevent 6 sensors 1 2\n{second}"
+  with_tool(() => {
+    expect run_command("--sensors 2 --short 1 --long 3 --lead 5 --tail 0", input: first + second)
+      == CommandResult { stdout }
   })
 }
 
@@ -502,6 +550,14 @@ test "a vote doesn't count across a rewind" with scenarios {
   })
 }
 
+test "a sensor whose samples are more than --short apart never votes" with scenarios {
+  input = "0 0 0\n1 1 -\n2 0 1\n3 1 -\n4 500 900\n5 -500 -\n6 500 -900\n"
+  with_tool(() => {
+    expect run_command("--sensors 2 --short 1 --long 2 --lead 0 --tail 0 --within 5", input: input)
+      == CommandResult { stdout: "quiet 0 6 -500..500/7 -900..900/4\n" }
+  })
+}
+
 const endless_span = "--sensors 3 --short 1 --long 3 --lead 0 --tail 2 --within 9223372036854775807"
 
 test "a vote doesn't count across an event, however long --within is" with scenarios {
@@ -674,17 +730,18 @@ test "the defaults are the ones that README.md gives" {
   expect lead == 1000 and tail == 1000 and summary == 1000
 }
 
-table Mistake   | arguments: Str             | message: Str {
-  no_sensors    | ""                         | "--sensors is needed"
-  lone_sensor   | "--sensors 1"              | "--agree is more than --sensors"
-  windows       | "--sensors 2 --long 100"   | "--short has to be less than --long"
-  ratios        | "--sensors 2 --off 4.01"   | "--off is above --on"
-  low_ratio     | "--sensors 2 --off 1"      | "--off: has to be more than 1"
-  negative_lead | "--sensors 2 --lead -1"    | "--lead"
-  negative_span | "--sensors 2 --within -1"  | "--within"
-  partial_span  | "--sensors 2 --within 1.5" | "--within"
-  empty_summary | "--sensors 2 --summary 0"  | "--summary"
-  empty_block   | "--sensors 2 --pack 0"     | "--pack"
+table Mistake   | arguments: Str                  | message: Str {
+  no_sensors    | ""                              | "--sensors is needed"
+  lone_sensor   | "--sensors 1"                   | "--agree is more than --sensors"
+  windows       | "--sensors 2 --long 100"        | "--short has to be less than --long"
+  ratios        | "--sensors 2 --off 4.01"        | "--off is above --on"
+  close_ratios  | "--sensors 2 --on 2 --off 2.01" | "--off is above --on"
+  low_ratio     | "--sensors 2 --off 1"           | "--off: has to be more than 1"
+  negative_lead | "--sensors 2 --lead -1"         | "--lead"
+  negative_span | "--sensors 2 --within -1"       | "--within"
+  partial_span  | "--sensors 2 --within 1.5"      | "--within"
+  empty_summary | "--sensors 2 --summary 0"       | "--summary"
+  empty_block   | "--sensors 2 --pack 0"          | "--pack"
 }
 
 test "options that make no sense are refused" with scenarios {
@@ -708,6 +765,14 @@ test "a missing file is reported" with scenarios {
   with_tool(() => {
     expect run_command("--sensors 2 x")
       == CommandResult { exit_code: 2, stderr: "keep-the-shaking: \"x\": no such file or folder\n" }
+  })
+}
+
+test "standard input doesn't stand in for a missing file" with scenarios {
+  stderr = "keep-the-shaking: \"absent.txt\": no such file or folder\n"
+  with_tool(() => {
+    expect run_command("--sensors 2 absent.txt", input: "0 1 2\n")
+      == CommandResult { exit_code: 2, stderr }
   })
 }
 
@@ -1142,6 +1207,18 @@ test "a damaged packed line gives exit code 1, even if none is lost" with scenar
   stderr = "keep-the-shaking: skipped line 2: it isn't a number, a body and a check\n"
   line = each(" ", "# post", "\r\r")
   expect_unpacked("\r\n{line}\n", CommandResult { exit_code: 1, stderr })
+}
+
+test "a byte-order mark damages the first packed line" with scenarios {
+  input = """
+    \u{feff}0 quiet 0 4 0..70/5 100..101/5 c744f6e0
+    1 event 9 sensors 1 2 76d34d06
+    2 gap 5 6 b37fe989
+
+    """
+  stdout = "lost 1\nevent 9 sensors 1 2\ngap 5 6\n"
+  stderr = "keep-the-shaking: skipped line 1: it isn't a number, a body and a check\n"
+  expect_unpacked(input, CommandResult { exit_code: 1, stdout, stderr })
 }
 
 test "--unpack refuses every other option, even at its default" with scenarios {
