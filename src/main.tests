@@ -4,6 +4,7 @@ import system
 import tasks
 import unix
 import server/scenarios { CommandResult, becomes_true, run_command, start_command }
+import ./detector { Rules }
 import ./model
 
 fn with_tool(scene: fn()) {
