@@ -6,6 +6,7 @@ import unix
 import server/scenarios { CommandResult, becomes_true, run_command, start_command }
 import ./detector { Rules }
 import ./model
+import ./rows { Row }
 
 fn with_tool(scene: fn()) {
   scenarios.run(main, autostart: false, files: [("in", "0 1 2\r\n1 3 -\n")], scene)

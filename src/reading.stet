@@ -26,6 +26,8 @@ pub fn Input.open(path: Path?) -> Input? {
 
 // Returns the next whole line of a recording, without its ending.
 pub fn Input.next_line(edit self) -> List<u8>? {
+  claim lines_read() == if result is none { 0 } else { 1 }
+
   @next(max_line_bytes, (edit reader) => reader.read_line())
 }
 
@@ -127,3 +129,8 @@ fn report_read_error(error: io.Error) {
 
 // A signal to stop cancels the read that's waiting, which is no fault of the input's.
 fn is_signal(error: io.Error) -> Bool { error.reason is :canceled }
+
+// How many lines of a recording have been read so far.
+pub spec fn lines_read() -> Int {
+  io.Reader.read_line.calls.count(call => call.result is some(some(_)))
+}
