@@ -14,27 +14,33 @@ const retry_interval = 100ms
 
 pub type WriteFailed { pub reason: LogLine }
 
-// A signal stops the reading only, since these lines are no longer held anywhere else.
+// Either the link took this many bytes, or a signal or a time limit came before it took any.
+type Offer = took(Size) | interrupted
+
+// A signal to stop doesn't end this, since these lines are no longer held anywhere else.
 pub fn send(lines: [u8]) {
   claim if succeeds { taken() == lines }
 
   var sent = 0
-  while sent < lines.size { sent += write_some(lines[sent..].first_items(piece_size)) }
+  while sent < lines.size {
+    piece = lines[sent..].first_items(piece_size)
+
+    // This offer has no time limit, so only a signal interrupts it, whether now or earlier.
+    sent += match offer(piece) {
+      :took(count) => count
+      :interrupted => write_after_signal(piece)
+    }
+  }
 }
 
-// Waits until the link takes some of the piece, and returns how many bytes it took.
-fn write_some(piece: [u8]) -> Size {
+// Gives the link `patience` to take some of the piece, and returns how many bytes it took.
+fn write_after_signal(piece: [u8]) -> Size {
   claim if succeeds { result <= piece.size and taken() == piece[..result] }
 
-  var count = offer(piece)
-  if count > 0 { return count }
-
-  // Only a signal ends that wait.
   deadline = Clock.monotonic() + patience
   loop {
     is_last_try = Clock.monotonic() >= deadline
-    count = tasks.uncanceled(retry_interval, () => offer(piece))
-    if count > 0 { return count }
+    if tasks.uncanceled(retry_interval, () => offer(piece)) is :took(count) { return count }
     if is_last_try {
       fail WriteFailed { reason: "the link took nothing for {patience}" }
     }
@@ -42,13 +48,14 @@ fn write_some(piece: [u8]) -> Size {
 }
 
 // `io.write_stdout` wouldn't say how much was written before a signal or a time limit.
-fn offer(piece: [u8]) -> Size {
-  claim if succeeds { result <= piece.size and taken() == piece[..result] }
+fn offer(piece: [u8]) -> Offer {
+  claim if succeeds and result is :took(count) { count <= piece.size and taken() == piece[..count] }
+  claim if succeeds and result is :interrupted { taken() == [] }
 
   reason = match Stdout.write_unbuffered(piece, more_ms: 0) {
-    :done => return piece.size
-    :torn(count) => return count
-    :canceled | :timed_out => return 0
+    :done => return :took(piece.size)
+    :torn(count) => return :took(count)
+    :canceled | :timed_out => return :interrupted
     :failed(error) => error
     :malformed => :other
   }

@@ -3,37 +3,13 @@
 must only panic explicitly
 
 import cli
-import sockets
 import ./command_line { Options, option_besides_unpack }
 import ./far_end
 import ./link { WriteFailed }
 import ./post
 import ./reading { Input }
 import ./reports { Outcome, program }
-
-// Opens the input and runs one of the two ends on it, until that's done or a signal stops it.
-fn run_end(path: Path?, end: fn(edit Input) -> Outcome fails WriteFailed) -> u8 {
-  until_stopped(() => {
-    var input = Input.open(path) else return Outcome.read_failed
-    outcome = end(edit input) catch failure {
-      Log.line("{program}: output was lost: {failure.reason}")
-      Outcome.write_failed
-    }
-
-    input.skipped.report_total()
-    outcome
-  })
-}
-
-// Both ends stop in the same ways, and only `send` decides when to give up. Returns the exit code.
-fn until_stopped(work: fn() -> Outcome) -> u8 {
-  (outcome, stopped_by) = sockets.until_signal([:int, :term, :hup], forever, work)
-  signal = stopped_by else return outcome.exit_code
-  Signals.exit_with_signal(signal)
-
-  // After a 0, Stet would report a write that the signal cut short, though its rest was sent.
-  signal.exit_code()
-}
+import ./stopping { until_stopped }
 
 fn main() -> u8 {
   claim before post.run(given, sensors, _) {
@@ -53,4 +29,18 @@ fn main() -> u8 {
     sensors = options.sensors else return cli.report(cli.invalid(program, "--sensors is needed"))
     run_end(options.file?.path(), (edit input) => post.run(options, sensors, edit input))
   }
+}
+
+// Opens the input and runs one of the two ends on it, until that's done or a signal stops it.
+fn run_end(path: Path?, end: fn(edit Input) -> Outcome fails WriteFailed) -> u8 {
+  until_stopped(() => {
+    var input = Input.open(path) else return Outcome.read_failed
+    outcome = end(edit input) catch failure {
+      Log.line("{program}: output was lost: {failure.reason}")
+      Outcome.write_failed
+    }
+
+    input.skipped.report_total()
+    outcome
+  })
 }
