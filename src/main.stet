@@ -11,7 +11,7 @@ import ./reading { Input }
 import ./reports { Outcome, program }
 import ./stopping { until_stopped }
 
-fn main() -> u8 {
+pub fn main() -> u8 {
   claim before post.run(given, sensors, _) {
     any cli.read<Options>(_, _, _, _, _) returned options {
       identical(given, options) and options.sensors == sensors

@@ -1,16 +1,12 @@
 // These tests run the real main on a simulated machine.
 import random
-import system
-import tasks
-import unix
 import server/scenarios { CommandResult, becomes_true, run_command, start_command }
-import ./detector { Rules }
+import ./harness {
+  Ending, arguments, first_read, random_settings, stop_signals, with_endings, with_failing_logger,
+  with_slow_link, with_tool,
+}
 import ./model
 import ./rows { Row }
-
-fn with_tool(scene: fn()) {
-  scenarios.run(main, autostart: false, files: [("in", "0 1 2\r\n1 3 -\n")], scene)
-}
 
 test "reads a file or standard input" with scenarios {
   with_tool(() => {
@@ -109,7 +105,8 @@ test "one time far in the future doesn't cost the rows after it" with scenarios 
   })
 }
 
-const small = "--sensors 2 --short 1 --long 3 --lead 2 --tail 1"
+// The options of README.md's example.
+const example_options = "--sensors 2 --short 1 --long 3 --lead 2 --tail 1"
 
 test "a tremor is copied with its lead-up and tail" with scenarios {
   input = """
@@ -139,7 +136,7 @@ test "a tremor is copied with its lead-up and tail" with scenarios {
 
     """
   with_tool(() => {
-    expect run_command(small, input: input) == CommandResult { stdout: expected }
+    expect run_command(example_options, input: input) == CommandResult { stdout: expected }
   })
 }
 
@@ -330,8 +327,6 @@ test "beside a stuck sensor, a calm one still ends the event" with scenarios {
   })
 }
 
-const tiny = "--sensors 2 --short 1 --long 8 --lead 2 --tail 1"
-
 // Rows in which two sensors swing this far to each side of 0 in turn.
 fn swings(count: Size, first: Int, second: Int) -> List<Text> {
   List.filled_by(count, at => if at % 2 == 0 { "{first} {second}" } else { "{-first} {-second}" })
@@ -339,10 +334,11 @@ fn swings(count: Size, first: Int, second: Int) -> List<Text> {
 
 // Runs the command on ten calm rows and then these, which it numbers.
 fn expect_after_calm(samples: [Text], expected: [Text]) {
-  var input = ""
-  for time, pair in swings(10, 10, 10) + samples { input.add("{time} {pair}\n") }
+  options = "--sensors 2 --short 1 --long 8 --lead 2 --tail 1"
+  pairs = swings(10, 10, 10) + samples
+  input = with_endings(List.filled_by(pairs.size, time => "{time} {pairs[time]}"))
   with_tool(() => {
-    expect run_command(tiny, input: input) == CommandResult { stdout: expected.join("\n") + "\n" }
+    expect run_command(options, input: input) == CommandResult { stdout: with_endings(expected) }
   })
 }
 
@@ -681,34 +677,12 @@ test "a long --short hides the quakes that README.md warns of" {
   expect times.size == events
 }
 
-fn arguments(settings: model.Settings) -> Text {
-  Rules { tuning, agree, within, tail } = settings.rules()
-  "--sensors 3 --agree {agree} --within {within} --short {tuning.short} --long {tuning.long}"
-    + " --on {tuning.on} --off {tuning.off} --floor {tuning.floor}"
-    + " --lead {settings.lead} --tail {tail} --summary {1 + settings.summary}"
-}
-
-fn random_settings(edit rng: random.Rng) -> model.Settings {
-  model.Settings {
-    short: rng.below(4),
-    long: rng.below(4),
-    on: rng.below(4),
-    off: rng.below(4),
-    floor: rng.below(4),
-    agree: rng.below(4),
-    within: rng.below(4),
-    lead: rng.below(4),
-    tail: rng.below(4),
-    summary: rng.below(4),
-  }
-}
-
 test "every option has the effect that it has in the model" with scenarios {
   var rng = random.new(each(1..=12))
   rows = model.long_recording(edit rng)
   settings = random_settings(edit rng)
-  input = rows.map(row => row.line()).join("\n") + "\n"
-  expected = model.output(rows, settings).join("\n") + "\n"
+  input = with_endings(rows.map(row => row.line()))
+  expected = with_endings(model.output(rows, settings))
   with_tool(() => {
     expect run_command(arguments(settings), input: input) == CommandResult { stdout: expected }
     scenarios.write_file("long", input)
@@ -717,7 +691,7 @@ test "every option has the effect that it has in the model" with scenarios {
 }
 
 test "a summary can be longer than the default" with scenarios {
-  input = List.filled_by(2501, time => "{time} 1 2\n").join("")
+  input = with_endings(List.filled_by(2501, time => "{time} 1 2"))
   with_tool(() => {
     expect run_command("--sensors 2 --summary 2500", input: input).stdout.lines()
       == ["quiet 0 2499 1..1/2500 2..2/2500", "quiet 2500 2500 1..1/1 2..2/1"]
@@ -793,7 +767,7 @@ test "a signal to stop sends what's held, but not half a line" with scenarios {
     expect process.wait_for_exit(1s) is none
     expect process.stdout() == ""
 
-    (signal, exit_code) = each((unix.SignalKind.term, 143), (:int, 130), (:hup, 129))
+    (signal, exit_code) = each(stop_signals)
     process.signal(signal)
     expect process.wait_for_exit(1s) == exit_code
     expect process.stdout() == "quiet 0 1 1..3/2 2..4/2\n" and process.stderr() == ""
@@ -810,27 +784,8 @@ test "a link that goes away is reported, even if the input goes on" with scenari
   })
 }
 
-// A logger that gives one of its pieces to each read, and then breaks.
-shared type FailingLogger { pieces: List<Text> }
-
-FailingLogger is Stdin {
-  fn read(edit self, _max_bytes: Int) -> Stdin.read {
-    if @pieces.is_empty() { :failed(:other) } else { :ok(@pieces.remove(0).into_bytes()) }
-  }
-
-  fn read_into(edit self, edit into: [u8]) -> Stdin.read_into {
-    system.copy_input_(@read(into.size), edit into)
-  }
-
-  forward open_file, stat_file
-}
-
-fn main_on_failing_logger() -> u8 {
-  with Stdin = FailingLogger { pieces: ["0 1 2\n1 3", " 4\n2 5 6\n3 7 8"] } { main() }
-}
-
 test "a failed read sends what's held, but not half a line" with scenarios {
-  scenarios.run(main_on_failing_logger, autostart: false, () => {
+  with_failing_logger(["0 1 2\n1 3", " 4\n2 5 6\n3 7 8"], () => {
     expect run_command("--sensors 2 --lead 1") == CommandResult {
       exit_code: 2,
       stdout: "quiet 0 2 1..5/3 2..6/3\n",
@@ -839,46 +794,8 @@ test "a failed read sends what's held, but not half a line" with scenarios {
   })
 }
 
-// A link that makes room for `gulp` more bytes after each pause, until it has taken `most`.
-type SlowLink {
-  pause: Duration,
-  gulp: Size = 1000,
-  most: Size = Size.largest(),
-  opened: MonotonicTime,
-  taken: Int = 0,
-}
-
-SlowLink is Stdout {
-  fn write_unbuffered(edit self, data: [u8], _more_ms: Int) -> Stdout.write_unbuffered {
-    var count = 0
-    loop {
-      pauses = (Clock.monotonic() - @opened) / @pause
-      part = data[count..].first_items(min(pauses * @gulp, @most) - @taken)
-      if not part.is_empty() {
-        written = tasks.uncanceled(forever, () => Stdout.write_unbuffered(part, 0))
-        expect written is :done
-      }
-
-      count += part.size
-      @taken += part.size
-      if count == data.size { return :done }
-
-      ended = tasks.sleep(@opened + @pause * (pauses + 1) - Clock.monotonic())
-      if ended is :woke { continue }
-      if count > 0 { return :torn(count) }
-      return if ended is :canceled { :canceled } else { :timed_out }
-    }
-  }
-
-  forward write, flush
-}
-
-fn main_on_slow_link(pause: Duration, gulp: Size = 1000, most: Size = Size.largest()) -> u8 {
-  with Stdout = SlowLink { pause, gulp, most, opened: Clock.monotonic() } { main() }
-}
-
 test "without a signal, a link that's down for a day loses nothing" with scenarios {
-  scenarios.run(() => main_on_slow_link(24h), autostart: false, () => {
+  with_slow_link(24h, () => {
     process = start_command("--sensors 2", piped_input: "0 1 2\n1 3 4\n".bytes)
     expect process.wait_for_exit(25h) == 0
     expect process.stdout() == "quiet 0 1 1..3/2 2..4/2\n"
@@ -887,7 +804,7 @@ test "without a signal, a link that's down for a day loses nothing" with scenari
 
 test "after a signal, a link that takes nothing gets 30 seconds and no more" with scenarios {
   (delay, sent) = each((29.5s, "quiet 0 1 1..3/2 2..4/2\n"), (30.5s, ""))
-  scenarios.run(() => main_on_slow_link(1s + delay), autostart: false, () => {
+  with_slow_link(1s + delay, () => {
     process = start_command("--sensors 2")
     process.type_text("0 1 2\n1 3 4\n")
     expect process.wait_for_exit(1s) is none
@@ -899,13 +816,11 @@ test "after a signal, a link that takes nothing gets 30 seconds and no more" wit
   })
 }
 
-type End = plain | packing | unpacking
+// What the command writes.
+type Mode = plain | packing | unpacking
 
-// All of an input of this size has been read before anything is sent.
-const first_read = 4096
-
-// Returns the arguments and the input that make this end write a random recording, and its output.
-fn End.example(self, edit rng: random.Rng) -> (Text, Text, Text) {
+// Returns the arguments and the input that write a random recording in this mode, and the output.
+fn Mode.example(self, edit rng: random.Rng) -> (Text, Text, Text) {
   rows = model.long_recording(edit rng)[..200]
   settings = random_settings(edit rng)
   input = with_endings(rows.map(row => row.line()))
@@ -925,16 +840,14 @@ fn End.example(self, edit rng: random.Rng) -> (Text, Text, Text) {
   }
 }
 
-const stop_signals: List<(unix.SignalKind, Int)> = [(:term, 143), (:int, 130), (:hup, 129)]
-
 test "whenever a signal comes, a link that never pauses for 30 s gets everything" with scenarios {
   var rng = random.new(each(1..=8))
-  (options, input, output) = each(End.all).example(edit rng)
+  (options, input, output) = each(Mode.all).example(edit rng)
   pause = Duration.from_ms(if rng.below(2) == 0 { 29_900 } else { 1000 + rng.below(28_900) })
   gulp = output.size.ceil_div(3 + rng.below(6))
   (signal, exit_code) = stop_signals[rng.below(3)]
   delay = Duration.from_ms(500 + rng.below(2 * pause.ms()))
-  scenarios.run(() => main_on_slow_link(pause, gulp), autostart: false, () => {
+  with_slow_link(pause, gulp, () => {
     process = start_command(options)
     process.type_text(input)
     expect process.wait_for_exit(delay) is none
@@ -947,11 +860,11 @@ test "whenever a signal comes, a link that never pauses for 30 s gets everything
 
 test "a link that dies is given up 30 s after its last byte or the signal" with scenarios {
   var rng = random.new(1)
-  (options, input, output) = each(End.all).example(edit rng)
+  (options, input, output) = each(Mode.all).example(edit rng)
 
   // The link takes 10 bytes at each of 20, 40 and 60 s.
   (signal_at, end_at) = each((1s, 90s), (50s, 90s), (70s, 100s), (1h, 1h + 30s))
-  scenarios.run(() => main_on_slow_link(20s, gulp: 10, most: 30), autostart: false, () => {
+  with_slow_link(20s, gulp: 10, most: 30, () => {
     process = start_command(options)
     process.type_text(input)
     expect process.wait_for_exit(signal_at) is none
@@ -965,8 +878,8 @@ test "a link that dies is given up 30 s after its last byte or the signal" with 
 }
 
 test "a second signal only cuts the sending short if it's Ctrl-C" with scenarios {
-  (signal, exit_code) = stop_signals[each(0..3)]
-  scenarios.run(() => main_on_slow_link(20s, gulp: 10), autostart: false, () => {
+  (signal, exit_code) = each(stop_signals)
+  with_slow_link(20s, gulp: 10, () => {
     process = start_command("--sensors 2")
     process.type_text("0 1 2\n1 3 4\n")
     for _ in 0..2 {
@@ -1007,7 +920,8 @@ test "--pack cuts copied rows into blocks, and numbers and checks each line" wit
 
     """
   with_tool(() => {
-    expect run_command("{small} --pack 3", input: input) == CommandResult { stdout: packed_tremor }
+    expect run_command("{example_options} --pack 3", input: input)
+      == CommandResult { stdout: packed_tremor }
   })
 }
 
@@ -1112,12 +1026,8 @@ test "a signal sends an unfinished block" with scenarios {
   })
 }
 
-fn main_failing_after(input: Str) -> u8 {
-  with Stdin = FailingLogger { pieces: [input] } { main() }
-}
-
 test "a failed read sends an unfinished block" with scenarios {
-  scenarios.run(() => main_failing_after(onset + "3 0 0"), autostart: false, () => {
+  with_failing_logger([onset + "3 0 0"], () => {
     ended = run_command(in_threes)
     expect ended.exit_code == 2 and ended.stdout == packed_onset + onset_block
   })
@@ -1199,9 +1109,10 @@ test "--unpack uses nothing from a malformed block, even if its check is right" 
 
     """
   stdout = "lost 4\n20 1 -\n21 - -\n22 0 0\n23 16 -\n"
-  stderr = [1, 2, 3, 4]
-    .map(number => "keep-the-shaking: skipped line {number}: its block of rows is malformed\n")
-    .join("")
+  stderr = with_endings([1, 2, 3, 4].map(number => {
+    "keep-the-shaking: skipped line {number}: its block of rows is malformed"
+  }))
+
   expect_unpacked(input, CommandResult { exit_code: 1, stdout, stderr })
 }
 
@@ -1240,8 +1151,8 @@ test "--unpack refuses every other option, even at its default" with scenarios {
   )
 
   with_tool(() => {
-    arguments = each("--unpack {name} {value}", "{name}={value} --unpack")
-    refused = run_command(arguments, input: "0 quiet 0 4 0..70/5 100..101/5 c744f6e0\n")
+    options = each("--unpack {name} {value}", "{name}={value} --unpack")
+    refused = run_command(options, input: "0 quiet 0 4 0..70/5 100..101/5 c744f6e0\n")
     expect refused.exit_code == 2 and refused.stdout == ""
     expect refused.stderr.contains("--unpack can't be used with {name}")
   })
@@ -1264,7 +1175,7 @@ test "--unpack doesn't wait for more input, and a signal drops half a line" with
     expect process.wait_for_exit(1s) is none
     expect process.stdout() == plain_onset
 
-    (signal, exit_code) = each((unix.SignalKind.term, 143), (:int, 130), (:hup, 129))
+    (signal, exit_code) = each(stop_signals)
     process.signal(signal)
     expect process.wait_for_exit(1s) == exit_code
     expect process.stdout() == plain_onset and process.stderr() == ""
@@ -1272,7 +1183,7 @@ test "--unpack doesn't wait for more input, and a signal drops half a line" with
 }
 
 test "--unpack reports a failed read or a missing file" with scenarios {
-  scenarios.run(() => main_failing_after(packed_onset + "2 rows"), autostart: false, () => {
+  with_failing_logger([packed_onset + "2 rows"], () => {
     expect run_command("--unpack") == CommandResult {
       exit_code: 2,
       stdout: plain_onset,
@@ -1292,8 +1203,6 @@ test "--unpack reports lost output" with scenarios {
     expect process.stderr().starts_with("keep-the-shaking: output was lost: ")
   })
 }
-
-fn with_endings(lines: [Text]) -> Text { lines.map(line => "{line}\n").join("") }
 
 test "packed output is the model's, and unpacks to the plain output" with scenarios {
   var rng = random.new(each(1..=6))
@@ -1356,34 +1265,6 @@ test "the 101st damaged line is only counted" with scenarios {
     expect ended.exit_code == 1 and ended.stdout == "quiet 0 1 1..3/2 2..4/2\n"
     expect ended.stderr.count("skipped line") == 100
     expect ended.stderr.ends_with("keep-the-shaking: skipped 101 lines in total\n")
-  })
-}
-
-table Ending   | exit_code: Int | message: Str? {
-  end_of_input | 1              | none
-  cut_line     | 1              | none
-  failed_read  | 2              | "\"standard input\": the system reported an error"
-  lost_output  | 3              | "output was lost: \"standard output\": it's closed"
-  signal       | 143            | none
-}
-
-fn Ending.main(self, input: Str) -> u8 {
-  if self is not :failed_read { return main() }
-  pieces = input.bytes.chunks(first_read).map(piece => piece.utf8_lossy())
-  with Stdin = FailingLogger { pieces } { main() }
-}
-
-// Runs the command, ends its reading in this way, and expects these messages and no others.
-fn Ending.expect_messages(self, options: Str, input: Str, messages: [Text]) {
-  scenarios.run(() => @main(input), autostart: false, () => {
-    process = start_command(options)
-    if self is :lost_output { process.close_output() }
-    process.type_text(input)
-    _ = process.wait_for_exit(1s)
-
-    if self is :signal { process.signal(:term) } else { process.close_input() }
-    expect process.wait_for_exit(1s) == @exit_code
-    expect process.stderr() == with_endings(messages.map(message => "keep-the-shaking: {message}"))
   })
 }
 
