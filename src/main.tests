@@ -6,6 +6,7 @@ import ./harness {
   with_slow_link, with_tool,
 }
 import ./model
+import ./pack { packed_onset }
 import ./rows { Row }
 
 test "reads a file or standard input" with scenarios {
@@ -105,9 +106,6 @@ test "one time far in the future doesn't cost the rows after it" with scenarios 
   })
 }
 
-// The options of README.md's example.
-const example_options = "--sensors 2 --short 1 --long 3 --lead 2 --tail 1"
-
 test "a tremor is copied with its lead-up and tail" with scenarios {
   input = """
     0 0 100
@@ -136,7 +134,8 @@ test "a tremor is copied with its lead-up and tail" with scenarios {
 
     """
   with_tool(() => {
-    expect run_command(example_options, input: input) == CommandResult { stdout: expected }
+    expect run_command("--sensors 2 --short 1 --long 3 --lead 2 --tail 1", input: input)
+      == CommandResult { stdout: expected }
   })
 }
 
@@ -892,248 +891,6 @@ test "a second signal only cuts the sending short if it's Ctrl-C" with scenarios
   })
 }
 
-const packed_tremor = """
-  0 quiet 0 4 0..70/5 100..101/5 c744f6e0
-  1 event 9 sensors 1 2 76d34d06
-  2 gap 5 6 b37fe989
-  3 rows 7 A@g^ iE@vB e0bac9b8
-  4 rows 10 f^? _I? 0f9c9b2a
-  5 settled 12 e613de14
-  6 quiet 12 13 -500..-499/2 160..160/1 76489f92
-
-  """
-
-test "--pack cuts copied rows into blocks, and numbers and checks each line" with scenarios {
-  input = """
-    0 0 100
-    1 1 101
-    2 0 100
-    3 70 101
-    4 0 100
-    7 1 101
-    8 0 100
-    9 500 40
-    10 -500 160
-    11 -500 160
-    12 -499 -
-    13 -500 160
-
-    """
-  with_tool(() => {
-    expect run_command("{example_options} --pack 3", input: input)
-      == CommandResult { stdout: packed_tremor }
-  })
-}
-
-test "an outage, a gap or a rewind ends a block" with scenarios {
-  input = """
-    0 0 100 7
-    1 1 101 7
-    2 0 100 7
-    3 - - -
-    4 1 101 NaN
-    5 500 600 7
-    6 -500 -400 -
-    7 500 600 8
-    8 - - -
-    9 - - -
-    10 -500 -400 -
-    11 500 x 7
-    12 500 600 7
-    12 -500 -400 7
-    13 500 600 7
-
-    """
-  stdout = """
-    0 quiet 0 2 0..1/3 100..101/3 7..7/3 9e01f35f
-    1 event 5 sensors 1 2 ec69f4fd
-    2 rows 3 -Ae^n}@o}@ -iEe^n}@o}@ --M-A 9ff8affb
-    3 quiet 8 9 - - - 72874364
-    4 rows 10 f^ ~W - 8f6b13f6
-    5 gap 11 11 c97883ad
-    6 rows 12 g^ od@ M 01d209aa
-    7 rewind 12 12 ece93ece
-    8 rows 12 f^o}@ ~Wo}@ M? f347ab4f
-
-    """
-  stderr = "keep-the-shaking: skipped line 12: {rows.Damage.bad_sample.message}\n"
-  with_tool(() => {
-    expect run_command("--sensors 3 --short 2 --long 3 --lead 2 --tail 2 --pack 100", input: input)
-      == CommandResult { exit_code: 1, stdout, stderr }
-  })
-}
-
-const packed_extremes = """
-  0 quiet 9223372036854775803 9223372036854775804 0..0/2 0..0/2 01dd0b0c
-  1 event 9223372036854775805 sensors 1 2 43bbadf3
-  2 rows 9223372036854775805 }~~~~~~~~~~~N|~~~~~~~~~~~^ ~~~~~~~~~~~~N}~~~~~~~~~~~^ 8fa3b4c2
-  3 rows 9223372036854775807 }~~~~~~~~~~~N ~~~~~~~~~~~~N 9b2368a7
-
-  """
-
-test "differences beyond 64 bits are packed exactly" with scenarios {
-  input = """
-    9223372036854775803 0 0
-    9223372036854775804 0 0
-    9223372036854775805 9223372036854775807 -9223372036854775808
-    9223372036854775806 -9223372036854775808 9223372036854775807
-    9223372036854775807 9223372036854775807 -9223372036854775808
-
-    """
-  with_tool(() => {
-    expect run_command("--sensors 2 --short 1 --long 2 --lead 0 --tail 0 --pack 2", input: input)
-      == CommandResult { stdout: packed_extremes }
-  })
-}
-
-// With these options, the last row of `onset` starts an event, and is left in an unfinished block.
-const in_threes = "--sensors 2 --short 1 --long 2 --lead 0 --tail 5 --pack 3"
-const onset = "0 0 0\n1 0 0\n2 9 9\n"
-const packed_onset = "0 quiet 0 1 0..0/2 0..0/2 9e80c9b8\n1 event 2 sensors 1 2 911af2a5\n"
-const onset_block = "2 rows 2 Q Q 97c1e865\n"
-
-test "a block is sent once it's full or a row can't join it, and no sooner" with scenarios {
-  (more, sent) = each(
-    ("3 0 0\n", ""),
-    ("3 x 0\n# post\n", ""),
-    ("3 0 0\n4 9 -\n", "2 rows 2 QPQ QP- 0fcd5e84\n"),
-    ("3 - -\n", onset_block),
-    ("3 - -\n\n", onset_block),
-    ("4 0 0\n", "{onset_block}3 gap 3 3 d0e375f7\n"),
-  )
-
-  with_tool(() => {
-    process = start_command(in_threes)
-    process.type_text(onset)
-    expect process.wait_for_exit(1h) is none
-    expect process.stdout() == packed_onset
-
-    process.type_text(more)
-    expect process.wait_for_exit(1s) is none
-    expect process.stdout() == packed_onset + sent
-  })
-}
-
-test "a signal sends an unfinished block" with scenarios {
-  with_tool(() => {
-    process = start_command(in_threes)
-    process.type_text(onset + "3 0 0")
-    expect process.wait_for_exit(1s) is none
-
-    process.signal(:term)
-    expect process.wait_for_exit(1s) == 143
-    expect process.stdout() == packed_onset + onset_block
-  })
-}
-
-test "a failed read sends an unfinished block" with scenarios {
-  with_failing_logger([onset + "3 0 0"], () => {
-    ended = run_command(in_threes)
-    expect ended.exit_code == 2 and ended.stdout == packed_onset + onset_block
-  })
-}
-
-fn expect_unpacked(input: Str, expected: CommandResult) {
-  with_tool(() => {
-    expect run_command("--unpack", input: input) == expected
-    expect run_command("--unpack -", input: input) == expected
-    scenarios.write_file("packed", input)
-    expect run_command("packed --unpack") == expected
-  })
-}
-
-test "--unpack gives the plain lines, and a restart alone is fine" with scenarios {
-  stdout = """
-    quiet 0 4 0..70/5 100..101/5
-    event 9 sensors 1 2
-    gap 5 6
-    7 1 101
-    8 0 100
-    9 500 40
-    10 -500 160
-    11 -500 160
-    settled 12
-    quiet 12 13 -500..-499/2 160..160/1
-    restart
-    quiet 9223372036854775803 9223372036854775804 0..0/2 0..0/2
-    event 9223372036854775805 sensors 1 2
-    9223372036854775805 9223372036854775807 -9223372036854775808
-    9223372036854775806 -9223372036854775808 9223372036854775807
-    9223372036854775807 9223372036854775807 -9223372036854775808
-
-    """
-  expect_unpacked(packed_tremor + packed_extremes, CommandResult { stdout })
-}
-
-test "--unpack ignores repeats and empty lines, and skips changed and cut ones" with scenarios {
-  input = """
-    0 quiet 0 4 0..70/5 100..101/5 c744f6e0
-    1 event 9 sensors 1 2 76d34d06\r
-    1 event 9 sensors 1 2 76d34d06
-
-    3 rows 7 C@g^ iE@vB e0bac9b8
-    4 rows 10 f^? _I? 0f9c9b2a
-    5 settled 12 e613de14
-    6 quiet 12 13 -500..-499/2 160..160/1 76489f92
-    """
-  stdout = """
-    quiet 0 4 0..70/5 100..101/5
-    event 9 sensors 1 2
-    lost 2
-    10 -500 160
-    11 -500 160
-    settled 12
-
-    """
-  stderr = """
-    keep-the-shaking: skipped line 5: its check is wrong
-    keep-the-shaking: skipped line 8: it has no line ending
-
-    """
-  expect_unpacked(input, CommandResult { exit_code: 1, stdout, stderr })
-}
-
-test "--unpack counts the lines lost from the start of each run" with scenarios {
-  input = "4 rows 10 f^? _I? 0f9c9b2a\n5 settled 12 e613de14\n2 quiet 20 29 0..1/10 - 04a2fcab\n"
-  stdout = "lost 4\n10 -500 160\n11 -500 160\nsettled 12\nrestart\nlost 2\nquiet 20 29 0..1/10 -\n"
-  expect_unpacked(input, CommandResult { exit_code: 1, stdout })
-}
-
-test "--unpack uses nothing from a malformed block, even if its check is right" with scenarios {
-  input = """
-    0 rows 5 AA A bce7f178
-    1 rows 7 A_ 381f75b3
-    2 rows 9223372036854775807 AA 2a6aae85
-    3 rows 9 }~~~~~~~~~~~NA ef64740e
-    4 rows 20 A-@_@ --?- a684a780
-
-    """
-  stdout = "lost 4\n20 1 -\n21 - -\n22 0 0\n23 16 -\n"
-  stderr = with_endings([1, 2, 3, 4].map(number => {
-    "keep-the-shaking: skipped line {number}: its block of rows is malformed"
-  }))
-
-  expect_unpacked(input, CommandResult { exit_code: 1, stdout, stderr })
-}
-
-test "a damaged packed line gives exit code 1, even if none is lost" with scenarios {
-  stderr = "keep-the-shaking: skipped line 2: it isn't a number, a body and a check\n"
-  line = each(" ", "# post", "\r\r")
-  expect_unpacked("\r\n{line}\n", CommandResult { exit_code: 1, stderr })
-}
-
-test "a byte-order mark damages the first packed line" with scenarios {
-  input = """
-    \u{feff}0 quiet 0 4 0..70/5 100..101/5 c744f6e0
-    1 event 9 sensors 1 2 76d34d06
-    2 gap 5 6 b37fe989
-
-    """
-  stdout = "lost 1\nevent 9 sensors 1 2\ngap 5 6\n"
-  stderr = "keep-the-shaking: skipped line 1: it isn't a number, a body and a check\n"
-  expect_unpacked(input, CommandResult { exit_code: 1, stdout, stderr })
-}
-
 test "--unpack refuses every other option, even at its default" with scenarios {
   (name, value) = each(
     ("--pack", 3),
@@ -1166,34 +923,6 @@ test "after --, --unpack is a file's name" with scenarios {
   })
 }
 
-const plain_onset = "quiet 0 1 0..0/2 0..0/2\nevent 2 sensors 1 2\n"
-
-test "--unpack doesn't wait for more input, and a signal drops half a line" with scenarios {
-  with_tool(() => {
-    process = start_command("--unpack")
-    process.type_text(packed_onset + onset_block.trim_end())
-    expect process.wait_for_exit(1s) is none
-    expect process.stdout() == plain_onset
-
-    (signal, exit_code) = each(stop_signals)
-    process.signal(signal)
-    expect process.wait_for_exit(1s) == exit_code
-    expect process.stdout() == plain_onset and process.stderr() == ""
-  })
-}
-
-test "--unpack reports a failed read or a missing file" with scenarios {
-  with_failing_logger([packed_onset + "2 rows"], () => {
-    expect run_command("--unpack") == CommandResult {
-      exit_code: 2,
-      stdout: plain_onset,
-      stderr: "keep-the-shaking: \"standard input\": the system reported an error\n",
-    }
-
-    expect run_command("--unpack x").exit_code == 2
-  })
-}
-
 test "--unpack reports lost output" with scenarios {
   with_tool(() => {
     process = start_command("--unpack")
@@ -1201,55 +930,6 @@ test "--unpack reports lost output" with scenarios {
     process.type_text(packed_onset)
     expect process.wait_for_exit(1m) == 3
     expect process.stderr().starts_with("keep-the-shaking: output was lost: ")
-  })
-}
-
-test "packed output is the model's, and unpacks to the plain output" with scenarios {
-  var rng = random.new(each(1..=6))
-  rows_per_block = each(1, 2, 7, 1000)
-  rows = model.long_recording(edit rng)
-  settings = random_settings(edit rng)
-  input = with_endings(rows.map(row => row.line()))
-  plain = model.output(rows, settings)
-  packed = with_endings(model.packed(plain, rows_per_block).map(sent => sent.line))
-  with_tool(() => {
-    expect run_command("{arguments(settings)} --pack {rows_per_block}", input: input)
-      == CommandResult { stdout: packed }
-    expect run_command("--unpack", input: packed) == CommandResult { stdout: with_endings(plain) }
-  })
-}
-
-test "a bad radio costs only the lines that it spoils, and they're counted" with scenarios {
-  var rng = random.new(each(1..=12))
-  rows = model.long_recording(edit rng)
-  var heard = "", expected = List<Text>(), lost = 0, damaged = 0
-  for sent in model.packed(model.output(rows, random_settings(edit rng)), 5) {
-    at = 1 + rng.below(sent.line.size - 1)
-    (head, tail) = (sent.line[..at], sent.line[at + 1..])
-    (text, is_good) = match rng.below(9) {
-      0 => ("", false)
-      1 => ("{head}\n", false)
-      2 => ("{head}!{tail}\n", false)
-      3 => ("{sent.line}\r\n\n{sent.line}\n", true)
-      else => ("{sent.line}\n", true)
-    }
-
-    heard.add(text)
-    if is_good {
-      if lost > 0 { expected.push("lost {lost}") }
-      expected.extend(sent.plain)
-      lost = 0
-    } else {
-      lost += 1
-      if not text.is_empty() { damaged += 1 }
-    }
-  }
-
-  with_tool(() => {
-    ended = run_command("--unpack", input: heard)
-    expect ended.exit_code == 1 and ended.stdout == with_endings(expected)
-    expect ended.stderr.count("skipped line") == min(damaged, 100)
-    expect ended.stderr.ends_with("skipped {damaged} lines in total\n") == (damaged > 100)
   })
 }
 
@@ -1378,12 +1058,4 @@ test "a byte-order mark counts as three bytes, and only begins the first line" w
     "skipped line 1: {too_long}",
     "skipped line 2: {rows.Damage.bad_time.message}",
   ])
-}
-
-test "--unpack takes a line of any length" with scenarios {
-  body = "#".repeat(2_100_000)
-  with_tool(() => {
-    expect run_command("--unpack", input: "{model.packed([body], 1)[0].line}\n")
-      == CommandResult { stdout: "{body}\n" }
-  })
 }
