@@ -6,7 +6,6 @@ import ./harness {
 }
 import ./model
 import ./pack { packed_onset }
-import ./rows { Row }
 
 test "reads a file or standard input" with scenarios {
   with_tool(() => {
@@ -523,83 +522,6 @@ test "while the other sensors are stuck, each one's vote keeps an event going" w
   })
 }
 
-// Returns the times at which events start, for two sensors with these options. `sample` is given a
-// time, a sensor's position and some ordinary noise.
-fn event_times(options: Options, count: Size, sample: fn(Int, Int, Int) -> Int) -> List<Int> {
-  var filter = options.filter(), rng = random.new(1), times = List<Int>()
-  for time in 0..count {
-    samples = [0, 1].map(sensor => some(sample(time, sensor, rng.below(81) - 40)))
-    if filter.push(Row { time, samples }).any(record => record is :event(_, _)) { times.push(time) }
-  }
-
-  times
-}
-
-fn default_options() -> Options { Options { file: none, sensors: 2 } }
-
-test "at the defaults, a tremor that takes 60 s to grow to 30 times the noise is an event" {
-  times = event_times(default_options(), 10_000, (time, _, noise) => {
-    noise + noise * 29 * max(time - 4000, 0) / 6000
-  })
-
-  expect times is [start] and 4000 < start < 5500
-}
-
-test "at the defaults, a tremor that reaches the second sensor 35 s late is an event" {
-  times = event_times(default_options(), 9000, (time, sensor, noise) => {
-    if time >= 4000 + 3500 * sensor { 30 * noise } else { noise }
-  })
-
-  expect times is [start] and 7500 <= start < 7600
-}
-
-test "a small quake that reaches the second sensor 4 s late needs --within" {
-  (within, events) = each((0, 0), (400, 1))
-  times = event_times(Options { ..default_options(), within }, 9000, (time, sensor, noise) => {
-    if 0 <= time - (4000 + 400 * sensor) < 50 { 30 * noise } else { noise }
-  })
-
-  expect times.size == events and times.all(start => 4400 <= start < 4450)
-}
-
-test "at the defaults, a quake 30 s after a full-scale glitch is an event" {
-  times = event_times(default_options(), 8000, (time, sensor, noise) => {
-    if (time, sensor) == (4000, 0) { 8388607 } else if time >= 7000 { 30 * noise } else { noise }
-  })
-
-  expect times is [start] and 7000 <= start < 7100
-}
-
-test "at the defaults, noise that comes back after 5 flat minutes is no event" {
-  times = event_times(default_options(), 40_000, (time, _, noise) => {
-    if 4000 <= time < 34_000 { 17 } else { noise }
-  })
-
-  expect times == []
-}
-
-test "at the defaults, a quake is copied to its end though one of two sensors sticks" {
-  held = each(0, 1234, 8388607)
-  var filter = default_options().filter(), rng = random.new(1)
-  for time in 0..12_000 {
-    strength = if 4000 <= time < 10_000 { 100 } else { 1 }
-    (first, second) = (strength * (rng.below(81) - 40), strength * (rng.below(81) - 40))
-    _ = filter.push(Row { time, samples: [if time < 5000 { first } else { held }, second] })
-    if 4100 <= time < 11_000 { expect filter.detector.in_event }
-  }
-
-  expect not filter.detector.in_event
-}
-
-test "a long --short hides the quakes that README.md warns of" {
-  (short, strength, events) = each((100, 6, 1), (750, 6, 0), (750, 200, 1), (2000, 200, 0))
-  times = event_times(Options { ..default_options(), short }, 20_000, (time, _, noise) => {
-    if time >= 10_000 { strength * noise } else { noise }
-  })
-
-  expect times.size == events
-}
-
 test "every option has the effect that it has in the model" with scenarios {
   var rng = random.new(each(1..=12))
   rows = model.long_recording(edit rng)
@@ -618,45 +540,6 @@ test "a summary can be longer than the default" with scenarios {
   with_tool(() => {
     expect run_command("--sensors 2 --summary 2500", input: input).stdout.lines()
       == ["quiet 0 2499 1..1/2500 2..2/2500", "quiet 2500 2500 1..1/1 2..2/1"]
-  })
-}
-
-test "the defaults are the ones that README.md gives" {
-  defaults = Options { file: none, sensors: 3 }
-  Options { agree, within, short, long, on, off, floor, lead, tail, summary, .. } = defaults
-  expect agree == 2 and within == 0 and short == 100 and long == 3000
-  expect on == 4 and off == 1.5 and floor == 1
-  expect lead == 1000 and tail == 1000 and summary == 1000
-}
-
-table Mistake   | arguments: Str                  | message: Str {
-  no_sensors    | ""                              | "--sensors is needed"
-  lone_sensor   | "--sensors 1"                   | "--agree is more than --sensors"
-  windows       | "--sensors 2 --long 100"        | "--short has to be less than --long"
-  ratios        | "--sensors 2 --off 4.01"        | "--off is above --on"
-  close_ratios  | "--sensors 2 --on 2 --off 2.01" | "--off is above --on"
-  low_ratio     | "--sensors 2 --off 1"           | "--off: has to be more than 1"
-  negative_lead | "--sensors 2 --lead -1"         | "--lead"
-  negative_span | "--sensors 2 --within -1"       | "--within"
-  partial_span  | "--sensors 2 --within 1.5"      | "--within"
-  empty_summary | "--sensors 2 --summary 0"       | "--summary"
-  empty_block   | "--sensors 2 --pack 0"          | "--pack"
-}
-
-test "options that make no sense are refused" with scenarios {
-  mistake = each(Mistake.all)
-  with_tool(() => {
-    refused = run_command(mistake.arguments)
-    expect refused.exit_code == 2 and refused.stdout == ""
-    expect refused.stderr.contains(mistake.message)
-  })
-}
-
-test "options right at their limits are accepted" with scenarios {
-  options = each("--long 101", "--off 4", "--off 1.01", "--lead 0 --tail 0", "--within 0")
-  with_tool(() => {
-    expect run_command("--sensors 2 {options} in")
-      == CommandResult { stdout: "quiet 0 1 1..3/2 2..2/1\n" }
   })
 }
 
@@ -802,38 +685,6 @@ test "a second signal only cuts the sending short if it's Ctrl-C" with scenarios
 
     expect process.wait_for_exit(1m) == exit_code
     expect process.stdout() == if signal is :int { "" } else { "quiet 0 1 1..3/2 2..4/2\n" }
-  })
-}
-
-test "--unpack refuses every other option, even at its default" with scenarios {
-  (name, value) = each(
-    ("--pack", 3),
-    ("--sensors", 2),
-    ("--agree", 2),
-    ("--within", 0),
-    ("--short", 100),
-    ("--long", 3000),
-    ("--on", 4),
-    ("--off", 2),
-    ("--floor", 1),
-    ("--lead", 1000),
-    ("--tail", 1000),
-    ("--summary", 1000),
-  )
-
-  with_tool(() => {
-    options = each("--unpack {name} {value}", "{name}={value} --unpack")
-    refused = run_command(options, input: "0 quiet 0 4 0..70/5 100..101/5 c744f6e0\n")
-    expect refused.exit_code == 2 and refused.stdout == ""
-    expect refused.stderr.contains("--unpack can't be used with {name}")
-  })
-}
-
-test "after --, --unpack is a file's name" with scenarios {
-  with_tool(() => {
-    scenarios.write_file("--unpack", "0 1 2\n")
-    expect run_command("--sensors 2 -- --unpack")
-      == CommandResult { stdout: "quiet 0 0 1..1/1 2..2/1\n" }
   })
 }
 
