@@ -1,12 +1,12 @@
 // The whole filter, from rows to records. It uses no ports.
 import ./detector { Detector, Rules }
-import ./packing { Entry, Packer, entry_facts }
 import ./records { Fact, Record, alerts, break_between, copied, facts }
 import ./rows { Count, Positive, Row }
+import ./summarizer { Entry, Summarizer, entry_facts }
 
 pub type Filter {
   pub readonly detector: Detector,
-  packer: Packer,
+  summarizer: Summarizer,
   pub readonly lead: Count,
   lead_up: Deque<Entry> = Deque(),  // the latest quiet rows, which an event would release
 }
@@ -17,11 +17,11 @@ pub fn Filter.new(rules: Rules, lead: Count, rows_per_summary: Positive) -> Filt
   claim result.held() == [] and result.detector.previous is none
   claim result.detector == Detector(rules) and result.lead == lead
 
-  Filter { detector: Detector(rules), packer: Packer(rows_per_summary), lead }
+  Filter { detector: Detector(rules), summarizer: Summarizer(rows_per_summary), lead }
 }
 
 // What has been taken in, and isn't in any record yet.
-pub spec fn Filter.held(self) -> [Fact] { @packer.held() + entries_facts(@lead_up.into_list()) }
+pub spec fn Filter.held(self) -> [Fact] { @summarizer.held() + entries_facts(@lead_up.into_list()) }
 
 spec fn entries_facts(entries: [Entry]) -> [Fact] { entries.flat_map(entry => entry_facts(entry)) }
 
@@ -77,41 +77,41 @@ pub fn Filter.push(edit self, row: Row) -> List<Record> {
   var ready = List<Record>()
   if @detector.in_event and not was_in_event {
     // The alert goes ahead of the lead-up, which may take the link a while.
-    ready = @packer.close()
+    ready = @summarizer.close()
     ready.push(:event(row.time, @detector.voters()))
   } else if was_in_event and not @detector.in_event {
-    ready = @packer.close()
+    ready = @summarizer.close()
     ready.push(:settled(row.time))
   }
 
   // An event waits out an outage, however long. Its empty rows are summarized, to spare the link.
   @lead_up.push_back(entry)
   if @detector.in_event and row.has_samples() {
-    ready.append(copy_all(edit @packer, replace(edit @lead_up, Deque()).into_list()))
+    ready.append(copy_all(edit @summarizer, replace(edit @lead_up, Deque()).into_list()))
   } else if @detector.in_event or @lead_up.size > @lead {
-    ready.append(summarize_oldest(edit @packer, edit @lead_up))
+    ready.append(summarize_oldest(edit @summarizer, edit @lead_up))
   }
 
   ready
 }
 
-fn copy_all(edit packer: Packer, entries: [Entry]) -> List<Record> {
-  claim facts(result) + packer.held() == (old packer).held() + entries_facts(entries)
+fn copy_all(edit summarizer: Summarizer, entries: [Entry]) -> List<Record> {
+  claim facts(result) + summarizer.held() == (old summarizer).held() + entries_facts(entries)
   claim copied(result) == rows_of(entries) and alerts(result) == []
 
   var ready = List<Record>()
-  for entry in entries { ready.append(packer.pass(entry)) }
+  for entry in entries { ready.append(summarizer.pass(entry)) }
   ready
 }
 
-fn summarize_oldest(edit packer: Packer, edit entries: Deque<Entry>) -> List<Record> {
+fn summarize_oldest(edit summarizer: Summarizer, edit entries: Deque<Entry>) -> List<Record> {
   require entries.size > 0
-  claim facts(result) + packer.held() + entries_facts(entries.into_list())
-    == (old packer).held() + entries_facts((old entries).into_list())
+  claim facts(result) + summarizer.held() + entries_facts(entries.into_list())
+    == (old summarizer).held() + entries_facts((old entries).into_list())
   claim copied(result) == [] and alerts(result) == [] and entries.size == old entries.size - 1
 
   oldest = entries.pop_front() else panic("there's at least one")
-  packer.summarize(oldest)
+  summarizer.summarize(oldest)
 }
 
 // Returns all that's still held, for when the input ends.
@@ -124,8 +124,8 @@ pub fn Filter.finish(take self) -> List<Record> {
       and copied(ready) == []
       and alerts(ready) == []
 
-    ready.append(summarize_oldest(edit @packer, edit @lead_up))
+    ready.append(summarize_oldest(edit @summarizer, edit @lead_up))
   }
 
-  ready + @packer.close()
+  ready + @summarizer.close()
 }

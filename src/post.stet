@@ -3,12 +3,12 @@ import io
 import ./command_line { Options }
 import ./filter { Filter }
 import ./link { send }
-import ./packing { last_time, recording }
 import ./reading { Input, lines_read }
 import ./records { Record, facts, written }
 import ./reports { Outcome }
 import ./rows { Positive, Row }
 import ./sender { Sender, unpacks_to }
+import ./summarizer { last_time, recording }
 
 // However the input ends, all that the filter holds is sent.
 pub fn run(options: Options, sensors: Positive, edit input: Input) -> Outcome {
@@ -75,7 +75,7 @@ pub fn run(options: Options, sensors: Positive, edit input: Input) -> Outcome {
 
       prove rows_read() == earlier + [row]
       prove last Filter.push returned records and records_made() == made + records
-      proof packing.recording_grows(earlier, row)
+      proof summarizer.recording_grows(earlier, row)
     } else {
       prove rows_read() == earlier and records_made() == made
     }

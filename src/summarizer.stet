@@ -1,4 +1,4 @@
-// Turns rows whose fate has been decided into records, keeping them in order.
+// Gathers quiet rows into summaries, and keeps those in order with the rows that are copied.
 import ./records { Break, Fact, Record, alerts, break_between, copied, facts, row_facts }
 import ./rows { Positive, Row, Time }
 import ./summaries { Summary }
@@ -32,24 +32,24 @@ pub proof fn recording_grows(earlier: [Row], row: Row) {
       + entry_facts(Entry { after: break_between(last_time(earlier), row.time), row })
 }
 
-pub type Packer {
+pub type Summarizer {
   rows_per_summary: Positive,
   open: Summary?,  // the summary that's still taking rows
 }
 
-pub fn Packer.new(rows_per_summary: Positive) -> Packer {
+pub fn Summarizer.new(rows_per_summary: Positive) -> Summarizer {
   claim result.held() == []
 
-  Packer { rows_per_summary, open: none }
+  Summarizer { rows_per_summary, open: none }
 }
 
 // What has been taken in, and isn't in any record yet.
-pub spec fn Packer.held(self) -> [Fact] {
+pub spec fn Summarizer.held(self) -> [Fact] {
   if @open is some(summary) { row_facts(summary.rows) } else { [] }
 }
 
 // Ends the open summary, if there is one.
-pub fn Packer.close(edit self) -> List<Record> {
+pub fn Summarizer.close(edit self) -> List<Record> {
   claim facts(result) == (old self).held() and @held() == []
   claim copied(result) == [] and alerts(result) == []
 
@@ -57,7 +57,7 @@ pub fn Packer.close(edit self) -> List<Record> {
 }
 
 // Sends the row at full detail.
-pub fn Packer.pass(edit self, entry: Entry) -> List<Record> {
+pub fn Summarizer.pass(edit self, entry: Entry) -> List<Record> {
   claim facts(result) == (old self).held() + entry_facts(entry) and @held() == []
   claim copied(result) == [entry.row] and alerts(result) == []
 
@@ -68,7 +68,7 @@ pub fn Packer.pass(edit self, entry: Entry) -> List<Record> {
 }
 
 // Counts the row in a summary.
-pub fn Packer.summarize(edit self, entry: Entry) -> List<Record> {
+pub fn Summarizer.summarize(edit self, entry: Entry) -> List<Record> {
   claim facts(result) + @held() == (old self).held() + entry_facts(entry)
   claim copied(result) == [] and alerts(result) == []
 
