@@ -10,18 +10,18 @@ test "the defaults are the ones that README.md gives" {
   expect lead == 1000 and tail == 1000 and summary == 1000
 }
 
-table Mistake   | arguments: Str                  | message: Str {
-  no_sensors    | ""                              | "--sensors is needed"
-  lone_sensor   | "--sensors 1"                   | "--agree is more than --sensors"
-  windows       | "--sensors 2 --long 100"        | "--short has to be less than --long"
-  ratios        | "--sensors 2 --off 4.01"        | "--off is above --on"
-  close_ratios  | "--sensors 2 --on 2 --off 2.01" | "--off is above --on"
-  low_ratio     | "--sensors 2 --off 1"           | "--off: has to be more than 1"
-  negative_lead | "--sensors 2 --lead -1"         | "--lead"
-  negative_span | "--sensors 2 --within -1"       | "--within"
-  partial_span  | "--sensors 2 --within 1.5"      | "--within"
-  empty_summary | "--sensors 2 --summary 0"       | "--summary"
-  empty_block   | "--sensors 2 --pack 0"          | "--pack"
+table Mistake     | arguments: Str                  | message: Str {
+  no_sensors      | ""                              | "--sensors is needed"
+  lone_sensor     | "--sensors 1"                   | "--agree is more than --sensors"
+  windows         | "--sensors 2 --long 100"        | "--short has to be less than --long"
+  ratios          | "--sensors 2 --off 4.01"        | "--off is above --on"
+  close_ratios    | "--sensors 2 --on 2 --off 2.01" | "--off is above --on"
+  low_ratio       | "--sensors 2 --off 1"           | "--off: has to be more than 1"
+  negative_lead   | "--sensors 2 --lead -1"         | "--lead"
+  negative_within | "--sensors 2 --within -1"       | "--within"
+  partial_within  | "--sensors 2 --within 1.5"      | "--within"
+  empty_summary   | "--sensors 2 --summary 0"       | "--summary"
+  empty_block     | "--sensors 2 --pack 0"          | "--pack"
 }
 
 test "options that make no sense are refused" with scenarios {

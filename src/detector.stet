@@ -40,7 +40,7 @@ pub fn Detector.observe(edit self, row: Row) {
   claim @has_kept_sensors_useful(old self)
   claim @is_not_started_by_too_few(old self, row)
   claim @is_not_started_by_stale_votes(old self, row)
-  claim @is_on_own_votes_without_span(old self)
+  claim @is_on_own_votes_at_within_zero(old self)
   claim @is_not_hiding_tremor(old self)
   claim @is_not_ended_by_silence(old self, row)
   claim @is_not_ended_by_stuck_sensors(old self)
@@ -59,7 +59,9 @@ pub fn Detector.observe(edit self, row: Row) {
   // Unless some sensor is settled and isn't stuck, all that are left vote.
   prove if votes(@sensors) < @sensors.count(sensor => is_left(sensor, @rules, row.time)) {
     @sensors.any(sensor => {
-      sensor.heard is not none and not sensor.is_raised and not sensor.is_flat(@rules.tuning)
+      sensor.heard is not none
+        and not sensor.is_raised
+        and not sensor.has_stuck_samples(@rules.tuning)
     })
   }
 
@@ -198,7 +200,7 @@ pub spec fn Detector.has_learned_unless_frozen(self, before: Detector) -> Bool {
   }
 }
 
-// No sample deafens a sensor, and outside an event, none is stuck with too low a background.
+// No sample deafens a sensor, and outside an event, none keeps too low a background.
 pub spec fn Detector.has_kept_sensors_useful(self, before: Detector) -> Bool {
   every at, sensor in @sensors {
     sensor.is_not_deafened(before.sensor(at), @rules.tuning)
@@ -229,7 +231,7 @@ spec fn Detector.holds_only_fresh_votes(self, before: Detector, row: Row) -> Boo
 }
 
 // If `within` is 0, an event starts exactly when enough sensors vote in one row, and names those.
-pub spec fn Detector.is_on_own_votes_without_span(self, before: Detector) -> Bool {
+pub spec fn Detector.is_on_own_votes_at_within_zero(self, before: Detector) -> Bool {
   if before.in_event or @rules.within > 0 { return true }
   @in_event == (votes(@sensors) >= @rules.agree)
     and every at, latest in @latest_votes { (latest is not none) == @sensor(at).is_voting() }
@@ -254,7 +256,7 @@ pub spec fn Detector.is_not_ended_by_silence(self, before: Detector, row: Row) -
 pub spec fn Detector.is_not_ended_by_stuck_sensors(self, before: Detector) -> Bool {
   if not before.in_event or @in_event and @calm_rows == 0 { return true }
   votes(@sensors) == 0
-    or @sensors.any(sensor => not sensor.is_raised and not sensor.is_flat(@rules.tuning))
+    or @sensors.any(sensor => not sensor.is_raised and not sensor.has_stuck_samples(@rules.tuning))
 }
 
 pub spec fn Detector.is_event_overdue(self) -> Bool { not @in_event and @has_agreement() }
@@ -294,7 +296,7 @@ spec fn holds_event(all: [Sensor], rules: Rules, time: Time) -> Bool {
 // It gave a sample in this row, or its last one found it settled, no more than a tail ago. But a
 // stuck sensor is only left if it votes.
 spec fn is_left(sensor: Sensor, rules: Rules, time: Time) -> Bool {
-  if sensor.is_flat(rules.tuning) and not sensor.is_voting() { return false }
+  if sensor.has_stuck_samples(rules.tuning) and not sensor.is_voting() { return false }
   tail = rules.tail
   sensor.shaking is not none
     or not sensor.is_raised and sensor.heard is some(last) and last - tail <= time <= last + tail

@@ -39,7 +39,7 @@ test "sensors have to be raised at the same time" {
   expect events(["09990", "00990", "00000"], agree: 3) == "....."
 }
 
-test "a rise goes on counting after its sensor has settled or gone silent" {
+test "a vote goes on counting after its sensor has settled or gone silent" {
   first = each("09000", "09   ")
   expect events([first, "00090"], within: 2) == "...E."
   expect events([first, "00090"], within: 1) == "....."
@@ -50,21 +50,21 @@ test "one sensor that rises again and again can't start an event" {
   expect events(["9090909", other, other], agree: each(2, 3), within: 100) == "......."
 }
 
-test "a sensor counts once, however often it rises" {
+test "a sensor counts once, however often it votes" {
   first = each("90900", "99900")
   expect events([first, "00009", "00000"], agree: 3, within: each(3, 4)) == "....."
   expect events([first, "00009", "00009"], agree: 3, within: 2) == "....E"
   expect events([first, "00009", "00009"], agree: 3, within: 1) == "....."
 }
 
-test "the longest span doesn't overflow" {
+test "the longest --within doesn't overflow" {
   var detector = Detector(Rules { tuning, agree: 2, within: Int.max_value(), tail: 0 })
   for time in 0..5 { detector.observe(Row { time, samples: [time / 4 * 9, 0] }) }
   detector.observe(Row { time: Int.max_value(), samples: [none, none] })
   expect detector.voters() == [1]
 }
 
-test "an event that rises started in turn winds down on each row's own votes" {
+test "an event that was started by votes in turn winds down on each row's own votes" {
   expect events(["9111111", "1199911"], tail: 1, within: 100) == "..EE..."
 }
 

@@ -46,7 +46,7 @@ pub fn Filter.push(edit self, row: Row) -> List<Record> {
   claim @detector.has_kept_sensors_useful(old @detector)
   claim @detector.is_not_started_by_too_few(old @detector, row)
   claim @detector.is_not_started_by_stale_votes(old @detector, row)
-  claim @detector.is_on_own_votes_without_span(old @detector)
+  claim @detector.is_on_own_votes_at_within_zero(old @detector)
   claim @detector.is_not_hiding_tremor(old @detector)
   claim @detector.is_not_ended_by_silence(old @detector, row)
   claim @detector.is_not_ended_by_stuck_sensors(old @detector)

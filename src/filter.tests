@@ -49,7 +49,7 @@ test "outages anywhere in a long recording match the model's" (settings: Setting
   expect filtered(rows, settings) == model.output(rows, settings)
 }
 
-test "rises that come in turn match the model's, at every --agree and --within" {
+test "votes that come in turn match the model's, at every --agree and --within" {
   var rng = random.new(each(1..=5))
   rows = model.long_recording(edit rng)
   settings = Settings {
@@ -68,7 +68,7 @@ test "rises that come in turn match the model's, at every --agree and --within" 
   lines = filtered(rows, settings)
   expect lines == model.output(rows, settings)
 
-  // The span has to matter in these recordings, unless one rise is enough.
+  // --within has to matter in these recordings, unless one vote is enough.
   expect (lines == filtered(rows, Settings { ..settings, within: 0 }))
     == (settings.agree == 0 or settings.within == 0)
 }

@@ -46,13 +46,13 @@ pub data Settings {
 
 const on_ratios: List<Ratio> = [2.5, 2, 3.75, 6]
 const off_ratios: List<Ratio> = [1.5, 1.01, 1.25, 2]
-const spans: List<Count> = [0, 2, 10, Int.max_value()]
+const within_values: List<Count> = [0, 2, 10, Int.max_value()]
 
 pub fn Settings.rules(self) -> Rules {
   short = 1 + @short
   (on, off) = (on_ratios[@on], off_ratios[@off])
   tuning = Tuning { short, long: short + 1 + @long, on, off, floor: 1 + @floor }
-  Rules { tuning, agree: 1 + @agree % 3, within: spans[@within], tail: @tail }
+  Rules { tuning, agree: 1 + @agree % 3, within: within_values[@within], tail: @tail }
 }
 
 // It begins calmly, so that there's a background to rise from.
@@ -147,14 +147,14 @@ fn model_events(rows: [Row], rules: Rules) -> List<List<Int>?> {
     })
 
     fresh = votes.filter(vote => row.time - vote.time <= rules.within)
-    risen = Set.of(fresh.map(vote => vote.sensor)).keys().sorted()
-    starts = risen.size >= rules.agree
+    agreeing = Set.of(fresh.map(vote => vote.sensor)).keys().sorted()
+    starts = agreeing.size >= rules.agree
 
     goes_on = voters.size >= rules.agree or voters.size > 0 and not one_is_settled
     if was_in_event and goes_on or not was_in_event and starts { last_shaking_row = index }
     if last_shaking_row is some(last)
         and rows[last + 1..index + 1].count(later => not is_empty(later)) <= rules.tail {
-      events.push(risen)
+      events.push(agreeing)
       continue
     }
 

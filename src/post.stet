@@ -57,7 +57,7 @@ pub fn run(options: Options, sensors: Positive, edit input: Input) -> Outcome {
   var ready = List<Record>(), is_copying = false
   while input.next_line() is some(line) {
     invariant link.taken() == sender.sent and sender.rows_per_block == options.pack
-    invariant sender.taken() + written(ready) == written(records_made())
+    invariant sender.given() + written(ready) == written(records_made())
     invariant facts(records_made()) + filter.held() == recording(rows_read())
     invariant rows.parse.calls.size == lines_read()
     invariant filter.detector.sensors.size <= sensors

@@ -19,21 +19,21 @@ pub type Sender {
   }
 
 pub fn Sender.new(rows_per_block: Positive?) -> Sender {
-  claim result.rows_per_block == rows_per_block and result.sent == [] and result.taken() == []
+  claim result.rows_per_block == rows_per_block and result.sent == [] and result.given() == []
 
   Sender { rows_per_block }
 }
 
-// The plain lines of all the records that it has taken, whether they're sent or held.
-pub spec fn Sender.taken(self) -> [u8] {
+// The plain lines of all the records that it has been given, whether they're sent or held.
+pub spec fn Sender.given(self) -> [u8] {
   if @open is some(block) { @plain + blocks.plain(block.rows) } else { @plain }
 }
 
 // Returns the lines to write. An unfinished block is only held back if `is_copying` says that the
 // next row may still join it.
 pub fn Sender.lines(edit self, ready: [Record], is_copying: Bool) -> List<u8> {
-  claim @has_sent(old self, result) and @taken() == (old self).taken() + written(ready)
-  claim is_copying or @plain == @taken()
+  claim @has_sent(old self, result) and @given() == (old self).given() + written(ready)
+  claim is_copying or @plain == @given()
 
   rows_per_block = @rows_per_block else {
     text = plain_lines(ready).into_bytes()
@@ -43,7 +43,7 @@ pub fn Sender.lines(edit self, ready: [Record], is_copying: Bool) -> List<u8> {
 
   var lines = List<u8>()
   for at, record in ready {
-    invariant @has_sent(old self, lines) and @taken() == (old self).taken() + written(ready[..at])
+    invariant @has_sent(old self, lines) and @given() == (old self).given() + written(ready[..at])
 
     lines.append(@pack(record, rows_per_block))
   }
@@ -62,7 +62,7 @@ fn plain_lines(ready: [Record]) -> Text {
 
 fn Sender.pack(edit self, record: Record, rows_per_block: Positive) -> List<u8> {
   proved require @rows_per_block is not none
-  claim @has_sent(old self, result) and @taken() == (old self).taken() + written([record])
+  claim @has_sent(old self, result) and @given() == (old self).given() + written([record])
 
   // A block needs a word. The command's rows always have a sensor.
   if record is :row(row) and row.samples.size > 0 { return @pack_row(row, rows_per_block) }
@@ -73,7 +73,7 @@ fn Sender.pack(edit self, record: Record, rows_per_block: Positive) -> List<u8> 
 
 fn Sender.pack_row(edit self, row: Row, rows_per_block: Positive) -> List<u8> {
   proved require @rows_per_block is not none and row.samples.size > 0
-  claim @has_sent(old self, result) and @taken() == (old self).taken() + blocks.plain([row])
+  claim @has_sent(old self, result) and @given() == (old self).given() + blocks.plain([row])
 
   var lines = List<u8>()
   if edit @open is some(block) and block.is_followed_by(row) {
@@ -89,7 +89,7 @@ fn Sender.pack_row(edit self, row: Row, rows_per_block: Positive) -> List<u8> {
 
 // Ends the open block, if there is one.
 fn Sender.close(edit self) -> List<u8> {
-  claim @has_sent(old self, result) and @taken() == (old self).taken() and @open is none
+  claim @has_sent(old self, result) and @given() == (old self).given() and @open is none
 
   if @open.take() is some(block) { @frame(block.body()) } else { [] }
 }

@@ -49,14 +49,14 @@ pub fn Sensor.is_voting(self) -> Bool { @is_raised and @shaking is not none }
 
 // Says whether its latest sample equals each of the `short` before it.
 pub fn Sensor.is_stuck(self, tuning: Tuning) -> Bool {
-  claim result == @is_flat(tuning)
+  claim result == @has_stuck_samples(tuning)
 
   @run_length > tuning.short
 }
 
-// Says whether it wasn't raised at its latest sample, and that came within `span` of this time.
-pub fn Sensor.was_settled_within(self, span: Count, time: Time) -> Bool {
-  not @is_raised and @heard is some(last) and (time - last).abs() <= span
+// Says whether it wasn't raised at its latest sample, and that came within `tail` of this time.
+pub fn Sensor.was_settled_within(self, tail: Count, time: Time) -> Bool {
+  not @is_raised and @heard is some(last) and (time - last).abs() <= tail
 }
 
 // Takes the sensor's part of a row. Only `learn` changes the background.
@@ -189,12 +189,13 @@ pub spec fn Sensor.has_voted(
     and @is_voting() == @is_raised
 }
 
-// Its background has taken in its latest shaking, if it had a sample. Once it has a background, a
-// flat spell is left out, and its settling level stands in whenever its recent level is as high.
+// Its background has taken in its latest shaking, if it had a sample. Once it has a background, it
+// learns nothing while it's stuck, and its settling level stands in whenever its recent level is as
+// high.
 pub spec fn Sensor.has_learned(self, before: Sensor, tuning: Tuning) -> Bool {
   is_unchanged = @background == before.background and @learned == before.learned
   shaking = @shaking else return is_unchanged
-  if before.learned >= tuning.long and @is_flat(tuning) { return is_unchanged }
+  if before.learned >= tuning.long and @has_stuck_samples(tuning) { return is_unchanged }
   lesson = if before.is_unsettled_by(@recent, tuning) { before.settles_at(tuning) } else { shaking }
   @learned == min(before.learned + 1, tuning.long)
     and is_average(@background, before.background, lesson, @learned)
@@ -209,9 +210,9 @@ pub spec fn Sensor.is_not_deafened(self, before: Sensor, tuning: Tuning) -> Bool
   before.learned < tuning.long or lift * tuning.long < most - before.background
 }
 
-// For as long as it's too noisy to settle, and not flat, its background keeps gaining on the noise.
+// While it's too noisy to settle, and isn't stuck, its background keeps gaining on the noise.
 pub spec fn Sensor.is_adapting(self, before: Sensor, tuning: Tuning) -> Bool {
-  if @shaking is none or @is_flat(tuning) { return true }
+  if @shaking is none or @has_stuck_samples(tuning) { return true }
   not before.is_unsettled_by(@recent, tuning) or @background > before.background
 }
 
@@ -229,8 +230,8 @@ spec fn Sensor.is_stale(self, time: Time, tuning: Tuning) -> Bool {
   time > last + tuning.short or time < last - tuning.short
 }
 
-// Its latest sample equals each of the `short` before it.
-pub spec fn Sensor.is_flat(self, tuning: Tuning) -> Bool {
+// What it means to be stuck: its latest sample equals each of the `short` before it.
+pub spec fn Sensor.has_stuck_samples(self, tuning: Tuning) -> Bool {
   latest = @samples.size - 1
   latest >= tuning.short
     and every at in latest - tuning.short..latest { @samples[at] == @samples[latest] }

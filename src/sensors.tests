@@ -37,7 +37,7 @@ test "an offset that moved during a silence isn't shaking" {
   expect votes([0, 4, 0, 4, none, 5000, 5004, 0]) == ".......^"
 }
 
-test "a rise from before a long silence only counts in an event" {
+test "after a long silence, a raised sensor only goes on voting in an event" {
   slow = Tuning { ..tuning, short: 2 }
   in_event = each(false, true)
   var sensor = Sensor { heard: 0, learned: 4 }

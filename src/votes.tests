@@ -2,7 +2,7 @@
 import server/scenarios { CommandResult, run_command }
 import ./harness { with_tool }
 
-test "rises agree if they're at most --within apart" with scenarios {
+test "votes agree if they're at most --within apart" with scenarios {
   input = """
     0 0 0
     1 0 0
@@ -38,7 +38,7 @@ test "rises agree if they're at most --within apart" with scenarios {
   })
 }
 
-test "a rise counts from its latest vote, though its sensor has gone silent" with scenarios {
+test "a sensor's latest vote counts, though it has gone silent" with scenarios {
   input = """
     0 0 0 0
     1 0 0 0
@@ -167,7 +167,8 @@ test "a sensor whose samples are more than --short apart never votes" with scena
   })
 }
 
-const endless_span = "--sensors 3 --short 1 --long 3 --lead 0 --tail 2 --within 9223372036854775807"
+const longest_within =
+  "--sensors 3 --short 1 --long 3 --lead 0 --tail 2 --within 9223372036854775807"
 
 test "a vote doesn't count across an event, however long --within is" with scenarios {
   input = """
@@ -198,7 +199,7 @@ test "a vote doesn't count across an event, however long --within is" with scena
 
     """
   with_tool(() => {
-    expect run_command(endless_span, input: input) == CommandResult { stdout }
+    expect run_command(longest_within, input: input) == CommandResult { stdout }
   })
 }
 
@@ -207,6 +208,6 @@ test "while the other sensors are stuck, each one's vote keeps an event going" w
   copied = "4 50 60 0\n5 0 60 0\n6 0 60 0\n7 0 60 70\n8 0 60 70\n9 0 0 70\n10 0 0 70\n"
   stdout = "quiet 0 3 0..50/4 0..0/4 0..0/4\nevent 4 sensors 1 2\n{copied}"
   with_tool(() => {
-    expect run_command(endless_span, input: calm + copied) == CommandResult { stdout }
+    expect run_command(longest_within, input: calm + copied) == CommandResult { stdout }
   })
 }

@@ -1,5 +1,5 @@
 #!/bin/sh
-# Runs half a million rises of one sensor through the built program, at the longest --within.
+# Runs half a million votes of one sensor through the built program, at the longest --within.
 set -eu
 
 # The first sensor jumps in every fourth row. The second only moves in the last row.
@@ -13,7 +13,7 @@ filter() {
     --summary 3000000 recording
 }
 
-# Alone, its rises start nothing. With the second sensor's, they're enough for --agree 2.
+# Alone, its votes start nothing. With the second sensor's, they're enough for --agree 2.
 cat > expected <<END
 quiet 0 1999999 0..1000/2000000 0..0/2000000 0..0/2000000
 event 2000000 sensors 1 2
