@@ -37,19 +37,10 @@ pub fn Filter.push(edit self, row: Row) -> List<Record> {
       + entry_facts(Entry { after: break_between(old @detector.previous, row.time), row })
   claim @detector.previous == row.time
 
-  // The detector sees this row, once, and keeps all of its rules.
+  // The detector sees this row, once, and keeps all of its rules and promises.
   claim @detector.rules == old @detector.rules
-  claim @detector.has_judged_each_sensor(old @detector, row)
-  claim @detector.has_kept_votes(old @detector, row)
-  claim @detector.has_followed_votes(old @detector, row)
-  claim @detector.has_learned_unless_frozen(old @detector)
-  claim @detector.has_kept_sensors_useful(old @detector)
-  claim @detector.is_not_started_by_too_few(old @detector, row)
-  claim @detector.is_not_started_by_stale_votes(old @detector, row)
-  claim @detector.is_on_own_votes_at_within_zero(old @detector)
-  claim @detector.is_not_hiding_tremor(old @detector)
-  claim @detector.is_not_ended_by_silence(old @detector, row)
-  claim @detector.is_not_ended_by_stuck_sensors(old @detector)
+  claim @detector.has_followed_rules(old @detector, row)
+  claim @detector.has_kept_promises(old @detector, row)
 
   // A row with samples in an event is copied at once, after all of its lead-up. No other row is.
   claim copied(result)
