@@ -43,40 +43,21 @@ pub fn Detector.observe(edit self, row: Row) {
   claim if @in_event and not old @in_event { row.has_samples() or (old self).is_event_overdue() }
 
   @take_votes(row)
-  proof only_own_votes_count(self, old self, row)
-  proof agreement_needs_a_vote(self, old self, row)
-
-  // A sustained sensor always votes.
-  prove if old @in_event {
-    count_voting(@sensors) >= count_sustained(@sensors, old self)
-  }
-
-  // Unless some sensor is settled and isn't stuck, all that are left vote.
-  prove if count_voting(@sensors) < @sensors.count(sensor => is_left(sensor, @rules, row.time)) {
-    @sensors.any(sensor => {
-      sensor.heard is not none
-        and not sensor.is_raised
-        and not sensor.has_stuck_samples(@rules.tuning)
-    })
-  }
-
-  // A row with no samples says no more about the ground than a gap does.
-  if @in_event and not row.has_samples() { return }
-
-  is_shaking = if @in_event { @do_votes_hold_event(row.time) } else { @do_sensors_agree() }
-  prove @in_event or is_shaking == @has_agreement()
-  if is_shaking {
-    (@in_event, @calm_rows) = (true, 0)
-  } else if @in_event and @calm_rows < @rules.tail {
-    @calm_rows += 1
-  } else {
-    (@in_event, @calm_rows) = (false, 0)
-    spec judged = @sensors
+  spec voted = self
+  @decide(row)
+  if not @in_event {
     for edit sensor in @sensors { sensor.learn(@rules.tuning) }
-    prove count_voting(@sensors) == count_voting(judged)
-    prove count_sustained(@sensors, old self) == count_sustained(judged, old self)
-    prove holds_event(@sensors, @rules, row.time) == holds_event(judged, @rules, row.time)
   }
+
+  proof only_own_votes_count(voted, old self, row)
+  proof agreement_needs_a_vote(voted, old self, row)
+  proof sustained_sensors_vote(voted, old self)
+  proof only_calm_sensors_abstain(voted, row.time)
+
+  // Learning changes nothing that the decision went by.
+  prove count_voting(@sensors) == count_voting(voted.sensors)
+  prove count_sustained(@sensors, old self) == count_sustained(voted.sensors, old self)
+  prove holds_event(@sensors, @rules, row.time) == holds_event(voted.sensors, @rules, row.time)
 }
 
 // Gives each sensor its sample, and brings its latest vote up to date. It's inline for speed.
@@ -114,7 +95,24 @@ inline fn Detector.take_votes(edit self, row: Row) {
   }
 }
 
+// Starts an event, keeps it going or winds it down, by the votes that have been taken.
+fn Detector.decide(edit self, row: Row) {
+  // A row with no samples says no more about the ground than a gap does.
+  if @in_event and not row.has_samples() { return }
+
+  is_shaking = if @in_event { @do_votes_hold_event(row.time) } else { @do_sensors_agree() }
+  if is_shaking {
+    (@in_event, @calm_rows) = (true, 0)
+  } else if @in_event and @calm_rows < @rules.tail {
+    @calm_rows += 1
+  } else {
+    (@in_event, @calm_rows) = (false, 0)
+  }
+}
+
 fn Detector.do_sensors_agree(self) -> Bool {
+  claim result == @has_agreement()
+
   @latest_votes.count(latest => latest is not none) >= @rules.agree
 }
 

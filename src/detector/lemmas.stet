@@ -28,3 +28,30 @@ proof fn fewer_count(now: [Time?], earlier: [Time?]) {
 
   if now.size > 0 and earlier.size > 0 { fewer_count(now[1..], earlier[1..]) }
 }
+
+// If each sustained sensor votes, at least that many do.
+proof fn sustained_sensors_vote(detector: Detector, before: Detector) {
+  require every at, sensor in detector.sensors {
+    not before.in_event
+      or not before.sensor(at).is_sustained_by(sensor.shaking, before.rules.tuning)
+      or sensor.is_voting()
+  }
+
+  claim if before.in_event {
+    count_voting(detector.sensors) >= count_sustained(detector.sensors, before)
+  }
+}
+
+// Unless some sensor is settled and isn't stuck, all that are left vote.
+proof fn only_calm_sensors_abstain(detector: Detector, time: Time) {
+  require every sensor in detector.sensors { sensor.shaking is none or sensor.heard is not none }
+
+  spec rules = detector.rules
+  claim count_voting(detector.sensors)
+      >= detector.sensors.count(sensor => is_left(sensor, rules, time))
+    or detector.sensors.any(sensor => {
+      sensor.heard is not none
+        and not sensor.is_raised
+        and not sensor.has_stuck_samples(rules.tuning)
+    })
+}
