@@ -55,11 +55,7 @@ pub fn unpack(body: [u8]) -> List<u8>? {
   if parts.size < 3 { return none }
   first = try Time.of(try parts[1].to_int())
   var columns = List<List<Int?>>()
-  for at, word in parts[2..] {
-    invariant columns.size == at
-
-    columns.push(try words.read(word))
-  }
+  for word in parts[2..] { columns.push(try words.read(word)) }
 
   prove columns == columns_of(parts[2..])
   count = columns[0].size
