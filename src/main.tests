@@ -1,4 +1,4 @@
-// Which input the command opens. README.md says where the tests of its other rules are.
+// Which input the command opens. AGENTS.md says where the tests of its other rules are.
 import server/scenarios { CommandResult, run_command }
 import ./harness { with_tool }
 

@@ -7,11 +7,11 @@ part of detector
 pub spec fn Detector.has_kept_promises(self, before: Detector, row: Row) -> Bool {
   @is_not_started_by_too_few(before, row)
     and @is_not_ended_by_silence(before, row)
+    and @is_not_ended_by_stuck_sensors(before)
     and @is_not_hiding_tremor(before)
     and @has_kept_sensors_useful(before)
     and @holds_only_fresh_votes(before, row)
     and @is_on_own_votes_at_within_zero(before)
-    and @is_not_ended_by_stuck_sensors(before)
 }
 
 // Rule 4. No event starts on fewer than `agree` different sensors: that many have each been above
@@ -27,6 +27,14 @@ spec fn Detector.is_not_ended_by_silence(self, before: Detector, row: Row) -> Bo
   if not before.in_event or @in_event and @calm_rows <= before.calm_rows { return true }
   row.samples.any(sample => sample is not none)
     and @sensors.any(sensor => sensor.heard is not none and not sensor.is_raised)
+}
+
+// Rule 5. A held value isn't calm: while some sensor votes, and each of the others is raised or
+// stuck, an event doesn't wind down.
+spec fn Detector.is_not_ended_by_stuck_sensors(self, before: Detector) -> Bool {
+  if not before.in_event or @in_event and @calm_rows == 0 { return true }
+  count_voting(@sensors) == 0
+    or @sensors.any(sensor => not sensor.is_raised and not sensor.has_stuck_samples(@rules.tuning))
 }
 
 // Rule 6. However long an event has lasted, it doesn't wind down while enough sensors keep up their
@@ -62,14 +70,6 @@ spec fn Detector.is_on_own_votes_at_within_zero(self, before: Detector) -> Bool 
   if before.in_event or @rules.within > 0 { return true }
   @in_event == (count_voting(@sensors) >= @rules.agree)
     and every at, latest in @latest_votes { (latest is not none) == @sensor(at).is_voting() }
-}
-
-// Rule 13. A held value isn't calm: while some sensor votes, and each of the others is raised or
-// stuck, an event doesn't wind down.
-spec fn Detector.is_not_ended_by_stuck_sensors(self, before: Detector) -> Bool {
-  if not before.in_event or @in_event and @calm_rows == 0 { return true }
-  count_voting(@sensors) == 0
-    or @sensors.any(sensor => not sensor.is_raised and not sensor.has_stuck_samples(@rules.tuning))
 }
 
 // How many raised sensors kept up their shaking in this row, at their settling levels or above.
